@@ -1,0 +1,56 @@
+// Handles one connection. An upload gets its reply only once it's safely on disk.
+import error
+import net
+import server/listener
+import server/rules
+import ./protocol { Upload }
+import ./rejection { Rejection }
+import ./state { database }
+
+const max_line_size = 64 << 10
+
+pub const options: listener.Options = listener.Options {
+  idle_timeout: 5m,
+  request_read_timeout: 30s,
+  shutdown_timeout: 4s,
+  memory_per_connection: 16 * max_line_size,
+}
+
+pub fn handle_connection(edit connection: listener.Connection) {
+  loop {
+    connection.mark_idle()  // A shutdown doesn't wait for a connection that is between requests.
+    line = connection.read_line(max_line_size)
+    reply = respond(line) catch e {
+      match e {
+        // The client may be speaking another protocol, so its later lines mustn't run as commands.
+        Rejection(:unknown) => return connection.send("ERR unknown\n")
+        Rejection(reason) => "ERR {reason.name}"
+        error.Error(failure) => {
+          Log.line("can't use the store: {failure}")
+          return connection.send("ERR down\n")
+        }
+      }
+    }
+
+    connection.send("{reply}\n")
+  }
+}
+
+pub fn send_goodbye(socket: net.Conn, reason: listener.EndReason) {
+  match reason {
+    :full => _ = Net.write(socket, "ERR busy\n")
+    :too_long => _ = Net.write(socket, "ERR too_long\n")
+    :draining | :idle | :stopped(_) | :closed | :aborted => {}
+  }
+}
+
+fn respond(line: [u8]) -> Text {
+  save(protocol.parse(line))
+  "OK"
+}
+
+fn save(upload: Upload) {
+  database.change(rules.no_caller(), (state, _) => match upload {
+    :episode(name, episode) => state.add_episode(name, episode)
+  })
+}
