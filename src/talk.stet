@@ -3,10 +3,12 @@ import error
 import net
 import server/listener
 import server/rules
+import ./access { Role, Tokens }
 import ./protocol { Upload }
 import ./rejection { Rejection }
 import ./state { database }
 
+const max_sign_in_size = 1 << 10
 const max_line_size = 64 << 10
 
 pub const options: listener.Options = listener.Options {
@@ -16,11 +18,18 @@ pub const options: listener.Options = listener.Options {
   memory_per_connection: 16 * max_line_size,
 }
 
-pub fn handle_connection(edit connection: listener.Connection) {
+pub fn handle_connection(edit connection: listener.Connection, tokens: Tokens) {
+  connection.mark_idle()
+  first_line = connection.read_line(max_sign_in_size)
+  role = tokens.sign_in(connection.socket, first_line) catch reason {
+    return connection.send("ERR {reason.name}\n")
+  }
+
+  connection.send("OK\n")
   loop {
     connection.mark_idle()  // A shutdown doesn't wait for a connection that is between requests.
     line = connection.read_line(max_line_size)
-    reply = respond(line) catch e {
+    reply = respond(role, line) catch e {
       match e {
         // The client may be speaking another protocol, so its later lines mustn't run as commands.
         Rejection(:unknown) => return connection.send("ERR unknown\n")
@@ -44,8 +53,10 @@ pub fn send_goodbye(socket: net.Conn, reason: listener.EndReason) {
   }
 }
 
-fn respond(line: [u8]) -> Text {
-  save(protocol.parse(line))
+fn respond(role: Role, line: [u8]) -> Text {
+  upload = protocol.parse(line)
+  if role is not :gateway { fail Rejection.denied }
+  save(upload)
   "OK"
 }
 
