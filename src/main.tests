@@ -1,4 +1,5 @@
 // These tests run the real main on a simulated network, disk and clock.
+import tasks
 import server/scenarios { power_loss, start, write_bytes }
 
 with scenarios
@@ -103,5 +104,69 @@ test "an episode may be sent again but not changed, even after a power failure" 
     cut_the_power()
     expect send("gateway", "EPISODE tower 800:1000 600:2001") == "ERR conflict"
     expect send("gateway", "EPISODE tower 800:1000 600:2000") == "OK"
+  })
+}
+
+fn upload(lines: [Str]) {
+  for line in lines { expect send("gateway", line) == "OK" }
+}
+
+fn open_a_session() {
+  upload(["EPISODE tower 800:1000 600:2000", "OPEN tower ann 1000"])
+}
+
+test "events need an open session, and have to fit its episode" {
+  with_server(() => {
+    expect send("gateway", "OPEN tower ann 1000") == "ERR missing"
+    open_a_session()
+    expect send("gateway", "OPEN tower ann 900") == "ERR conflict"
+    expect send("gateway", "EVENTS tower bo 1 cached:1") == "ERR missing"
+    expect send("gateway", "CLOSE tower bo 0 1") == "ERR missing"
+    for event in ["cached:3", "download:3:0:1:1", "download:1:0:1:1001"] {
+      expect send("gateway", "EVENTS tower ann 1 scroll:900:5 {event}") == "ERR mismatch"
+    }
+
+    upload(["EVENTS tower ann 1 cached:2 download:1:0:1:1000", "CLOSE tower ann 1 500"])
+    expect send("gateway", "EVENTS tower ann 2 cached:1") == "ERR closed"
+  })
+}
+
+test "a session can't skip a batch, or close without all of them" {
+  with_server(() => {
+    open_a_session()
+    expect send("gateway", "EVENTS tower ann 2 cached:1") == "ERR gap"
+    upload(["EVENTS tower ann 1 scroll:900:5 scroll:100:1"])
+    expect send("gateway", "CLOSE tower ann 2 900") == "ERR gap"
+    expect send("gateway", "CLOSE tower ann 0 900") == "ERR conflict"
+    expect send("gateway", "CLOSE tower ann 1 899") == "ERR early"
+    upload(["CLOSE tower ann 1 900"])
+  })
+}
+
+test "a session's lines may be sent again, but not changed" {
+  with_server(() => {
+    for _ in 0..2 {
+      open_a_session()
+      upload(["EVENTS tower ann 1 cached:1", "CLOSE tower ann 1 500"])
+    }
+
+    expect send("gateway", "EVENTS tower ann 1 cached:2") == "ERR conflict"
+    expect send("gateway", "CLOSE tower ann 1 501") == "ERR conflict"
+    expect send("gateway", "CLOSE tower ann 2 500") == "ERR conflict"
+  })
+}
+
+test "when a batch races with the session's end, only one of them is accepted" {
+  with_server(() => {
+    open_a_session()
+    connect_gateway("other")
+    replies = simulate(
+      only: [],
+      () => tasks.all(
+        () => send("gateway", "EVENTS tower ann 1 cached:1"),
+        () => send("other", "CLOSE tower ann 0 500"),
+      ),
+    )
+    expect replies is ("OK", "ERR conflict") | ("ERR closed", "OK")
   })
 }

@@ -1,20 +1,48 @@
 // Parses a line into a request. README.md describes the commands.
 import ./episode { Episode, FileSize, Height, Panel, max_panels }
-import ./names { Name }
+import ./events { Attempt, ByteCount, Event, PanelIndex, Position, Scroll, Time }
+import ./names { Name, SessionId }
 import ./rejection { Rejection }
 
-pub type Upload = episode(name: Name, episode: Episode)
+pub type Upload =
+  | episode(name: Name, episode: Episode)
+  | open(id: SessionId, screen: Height)
+  | events(id: SessionId, batch: Size, events: List<Event>)
+  | close(id: SessionId, batches: Size, end: Time)
 
 pub fn parse(line: [u8]) -> Upload {
   words = (line.utf8() else fail Rejection.unknown).words().list()
   match words {
     ["EPISODE", name, _, ..] => :episode(parse_name(name), parse_episode(words[2..]))
-    ["EPISODE", ..] => fail Rejection.args
+    ["OPEN", episode, session, screen] => :open(parse_id(episode, session), parse_height(screen))
+    ["EVENTS", episode, session, batch, _, ..] =>
+      :events(parse_id(episode, session), parse_count(batch, 1), parse_events(words[4..]))
+    ["CLOSE", episode, session, batches, end] =>
+      :close(parse_id(episode, session), parse_count(batches, 0), parse_end(end))
+    ["EPISODE" | "OPEN" | "EVENTS" | "CLOSE", ..] => fail Rejection.args
     else => fail Rejection.unknown
   }
 }
 
 fn parse_name(word: Str) -> Name { Name.of(word) else fail Rejection.bad_name }
+
+fn parse_id(episode: Str, session: Str) -> SessionId {
+  SessionId { episode: parse_name(episode), session: parse_name(session) }
+}
+
+fn parse_number(word: Str) -> Int { word.to_int() else fail Rejection.bad_number }
+
+fn parse_height(word: Str) -> Height {
+  Height.of(parse_number(word)) else fail Rejection.bad_number
+}
+
+fn parse_end(word: Str) -> Time { Time.of(parse_number(word)) else fail Rejection.bad_number }
+
+fn parse_count(word: Str, least: Int) -> Size {
+  count = Size.of(parse_number(word)) else fail Rejection.bad_number
+  if count < least { fail Rejection.bad_number }
+  count
+}
 
 fn parse_episode(words: [Str]) -> Episode {
   if words.is_empty() or words.size > max_panels { fail Rejection.args }
@@ -24,4 +52,37 @@ fn parse_episode(words: [Str]) -> Episode {
 fn parse_panel(word: Str) -> Panel? {
   [height, bytes] = word.split(':').list() else return none
   Panel { height: try Height.of(try height.to_int()), bytes: try FileSize.of(try bytes.to_int()) }
+}
+
+fn parse_events(words: [Str]) -> List<Event> {
+  words.map(word => parse_event(word) else fail Rejection.bad_event)
+}
+
+fn parse_event(word: Str) -> Event? {
+  match word.split(':').list() {
+    ["scroll", at, top] =>
+      :scroll(Scroll { at: try parse_time(at), top: try Position.of(try top.to_int()) })
+    ["download", panel, start, end, bytes] => :download(try parse_attempt(panel, start, end, bytes))
+    ["cached", panel] => :cached(try parse_panel_number(panel))
+    else => none
+  }
+}
+
+fn parse_attempt(panel: Str, start_word: Str, end_word: Str, bytes: Str) -> Attempt? {
+  start = try parse_time(start_word)
+  end = try parse_time(end_word)
+  if end < start { return none }
+  Attempt {
+    panel: try parse_panel_number(panel),
+    start,
+    end,
+    bytes: try ByteCount.of(try bytes.to_int()),
+  }
+}
+
+fn parse_time(word: Str) -> Time? { Time.of(try word.to_int()) }
+
+fn parse_panel_number(word: Str) -> PanelIndex? {
+  number = try word.to_int()
+  PanelIndex.of(try number.checked_sub(1))
 }

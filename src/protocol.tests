@@ -19,6 +19,39 @@ test "a name is short and printable" {
   expect parse("EPISODE {name} 1:1") fails Rejection.bad_name
 }
 
+test "a batch has scrolls, downloads and cached panels, which are numbered from 1" {
+  batch: List<Event> = [
+    :scroll(Scroll { at: 5, top: -40 }),
+    :download(Attempt { panel: 1, start: 10, end: 10, bytes: 0 }),
+    :cached(0),
+  ]
+  expect parse("EVENTS e s 7 scroll:5:-40 download:2:10:10:0 cached:1")
+    == :events(SessionId { episode: "e", session: "s" }, 7, batch)
+}
+
+test "an event that's malformed or out of range is rejected" {
+  event = each(
+    "tap:1",
+    "scroll:1",
+    "scroll:-1:0",
+    "scroll:86400001:0",
+    "scroll:1:1000000001",
+    "download:1:9:8:1",
+    "download:0:1:2:1",
+    "download:1:1:2:-1",
+    "cached:1001",
+    "cached:-9223372036854775808",
+  )
+  expect parse("EVENTS e s 1 cached:1 {event}") fails Rejection.bad_event
+}
+
+test "a number that's out of range is rejected" {
+  line = each("OPEN e s 0", "EVENTS e s 0 cached:1", "CLOSE e s -1 5", "CLOSE e s 1 86400001")
+  expect parse(line) fails Rejection.bad_number
+}
+
+expect parse("EVENTS e s 1") fails Rejection.args
+
 test "no line makes the parser panic" (line: List<u8>) {
   _ = parse(line) catch _ { return }
 }

@@ -63,5 +63,8 @@ fn respond(role: Role, line: [u8]) -> Text {
 fn save(upload: Upload) {
   database.change(rules.no_caller(), (state, _) => match upload {
     :episode(name, episode) => state.add_episode(name, episode)
+    :open(id, screen) => state.open(id, screen)
+    :events(id, batch, events) => state.add_events(id, batch, events)
+    :close(id, batches, end) => state.close(id, batches, end)
   })
 }
