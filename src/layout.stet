@@ -1,0 +1,28 @@
+// Where an episode's panels lie, and which of them a reader's screen shows.
+import ./episode { Episode, Height, Panel }
+
+pub type Layout {
+  pub readonly panels: List<Panel>,
+  pub readonly edges: List<Int>,  // Panel i runs from edges[i] down to edges[i + 1].
+  pub readonly screen: Height,
+}
+
+// The panels from `first` up to `end`, not including `end`.
+pub data Span { first: Size, end: Size }
+
+pub fn Layout.new(episode: Episode, screen: Height) -> Layout {
+  var edges: List<Int> = [0]
+  for at, panel in episode.panels { edges.push(edges[at] + panel.height) }
+
+  Layout { panels: episode.panels, edges, screen }
+}
+
+// Counts the panels that begin above this position.
+pub fn Layout.count_above(self, position: Int) -> Size {
+  @edges[..@panels.size].partition_point(edge => edge < position)
+}
+
+// The panels that have at least one row of pixels on the screen.
+pub fn Layout.visible(self, top: Int) -> Span {
+  Span { first: @edges[1..].partition_point(edge => edge <= top), end: @count_above(top + @screen) }
+}

@@ -1,0 +1,78 @@
+// One session from start to end: where the screen was at each moment, and what was downloaded.
+import ./events { ByteCount, Event, PanelIndex, Position, Scroll, Time }
+import ./layout { Layout }
+
+// The arrival time of a picture that never came.
+pub const no_arrival = Int.max_value()
+
+// The screen stood at `top` from `from` until just before `to`.
+pub data Stay { top: Position, from: Size, to: Size }
+
+pub data Download { panel: PanelIndex, start: Size, end: Size, bytes: ByteCount }
+
+pub data Timeline {
+  layout: Layout,
+  stays: List<Stay>,  // The first begins at 0, and each of the others where the last one ended.
+  downloads: List<Download>,
+  cached: List<PanelIndex>,  // The panels that the app already had when the session began.
+}
+
+// Events may be in any order. The reader is at the top of the episode until a scroll says
+// otherwise.
+pub fn from_events(take layout: Layout, events: [Event], end: Time) -> Timeline {
+  var scrolls = List<Scroll>(), downloads = List<Download>(), cached = List<PanelIndex>()
+  for event in events {
+    match event {
+      :scroll(scroll) => scrolls.push(scroll)
+      :download(sent) => downloads.push(Download {
+        panel: sent.panel,
+        start: sent.start,
+        end: sent.end,
+        bytes: sent.bytes,
+      })
+      :cached(panel) => cached.push(panel)
+    }
+  }
+
+  // The sort is stable, so of two scrolls in one millisecond, the one that was sent later wins.
+  scrolls.sort_by_int(scroll => scroll.at)
+  var stays = List<Stay>(), top: Position = 0
+  for scroll in scrolls {
+    stay_until(edit stays, top, scroll.at)
+    top = scroll.top
+  }
+
+  stay_until(edit stays, top, end)
+  Timeline { layout, stays, downloads, cached }
+}
+
+// A position that's reported again lengthens its stay, so results don't depend on how often an idle
+// app reports.
+fn stay_until(edit stays: List<Stay>, top: Position, to: Size) {
+  from = stays.last()?.to else 0
+  if to <= from { return }
+  if stays.last()?.top == top {
+    stays[stays.size - 1].to = to
+  } else {
+    stays.push(Stay { top, from, to })
+  }
+}
+
+pub fn Timeline.duration(self) -> Size { @stays.last()?.to else 0 }
+
+pub fn Timeline.is_whole(self, download: Download) -> Bool {
+  download.bytes == @layout.panels[download.panel].bytes
+}
+
+// When each panel's picture was first there to show.
+pub fn Timeline.arrivals(self) -> List<Int> {
+  var times = List.filled(@layout.panels.size, no_arrival)
+  for panel in @cached { times[panel] = 0 }
+  for download in @downloads {
+    if @is_whole(download) {
+      times[download.panel] = min(times[download.panel], download.end)
+    }
+  }
+
+  times
+}
