@@ -1,0 +1,51 @@
+// Estimates a session's connection speed and its reader's natural pace.
+import ./timeline { Download, Timeline }
+import ./waiting
+
+// A reader who looks at one finished screen for longer than this has put the phone down.
+const longest_look_ms = 30_000
+
+// An amount per second, of bytes or of pixels.
+pub type Rate = Int where it >= 1
+
+// Rounds up, so that anything that moved has a rate. Returns none if there's nothing to go on.
+fn rate(amount: Int, ms: Int) -> Rate? {
+  if ms == 0 { none } else { Rate.of((amount * 1000).ceil_div(ms)) }
+}
+
+// The bytes that were downloaded, over the time that the connection was busy.
+pub fn speed(timeline: Timeline) -> Rate? {
+  // A download that began and ended in the same millisecond took one, and not no time at all.
+  busy_ms = max(busy_time(timeline.downloads), 1)
+  rate(timeline.downloads.sum(download => download.bytes), busy_ms)
+}
+
+// Downloads that run together share the connection, so the time that they overlap counts once.
+fn busy_time(downloads: [Download]) -> Int {
+  var total = 0, busy_until = 0
+  for download in downloads.sorted_by(download => download.start) {
+    if download.end <= busy_until { continue }
+    total += download.end - max(download.start, busy_until)
+    busy_until = download.end
+  }
+
+  total
+}
+
+// The pixels that the reader scrolled down, over the time that they had a finished screen to read.
+// Scrolling over blanks, going back, skipping more than a screen and taking a break aren't reading.
+pub fn pace(timeline: Timeline) -> Rate? {
+  blank_ms = waiting.by_stay(timeline)
+  var pixels = 0, ms = 0
+  for at, stay in timeline.stays {
+    next = timeline.stays.get(at + 1) else break
+    distance = next.top - stay.top
+    clear_ms = stay.to - stay.from - blank_ms[at]
+    if 0 < distance <= timeline.layout.screen and 0 < clear_ms <= longest_look_ms {
+      pixels += distance
+      ms += clear_ms
+    }
+  }
+
+  rate(pixels, ms)
+}

@@ -1,0 +1,42 @@
+import ./samples { Sample, session }
+
+fn recorded(sent: Str) -> Timeline { session("5000:1000 5000:3000", 1000, sent, 100_000) }
+
+test "speed leaves out idle time, and counts downloads that overlap once" {
+  expect speed(recorded("download:1:0:1000:1000 download:2:9000:10000:3000")) == 2000
+  expect speed(recorded("download:2:500:1000:3000 download:1:0:1000:1000")) == 4000
+}
+
+test "a download that was cut off counts toward speed, and so does one that took no time" {
+  expect speed(recorded("download:1:0:2000:500")) == 250
+  expect speed(recorded("download:1:0:86400000:1")) == 1
+  expect speed(recorded("download:1:7:7:1000")) == 1_000_000
+}
+
+test "a session that received no bytes has no speed" {
+  expect speed(recorded(each("cached:1", "download:1:0:500:0"))) is none
+}
+
+test "busy time matches a look at every millisecond" (sample: Sample) {
+  downloads = sample.recorded().downloads
+  times = List.filled_by(40, time => time)
+  expect busy_time(downloads) == times.count(time => downloads.any(d => d.start <= time < d.end))
+}
+
+test "waiting doesn't slow a reader's natural pace" {
+  expect pace(recorded("cached:1 scroll:2000:500 scroll:4000:1000")) == 250
+  expect pace(recorded("download:1:0:9000:1000 scroll:11000:500 scroll:13000:1000")) == 250
+}
+
+test "blanks, going back, jumps and breaks aren't reading" {
+  first_look = "cached:1 scroll:2000:500"
+  expect pace(recorded("{first_look} scroll:2100:5000 scroll:2200:5900 scroll:2300:6800")) == 250
+  expect pace(recorded("{first_look} scroll:2100:100")) == 250
+  expect pace(recorded("{first_look} scroll:2100:1501")) == 250
+  expect pace(recorded("{first_look} scroll:20000:500 scroll:32001:600")) == 250
+  expect pace(recorded("{first_look} scroll:32000:1500")) == 47
+}
+
+test "a reader who never scrolled on from a finished screen has no pace" {
+  expect pace(recorded(each("cached:1", "scroll:1000:500 scroll:2000:900"))) is none
+}
