@@ -71,8 +71,9 @@ test "a connection without the right token is closed, and its lines aren't run" 
   })
 }
 
-test "the publisher can't add data" {
+test "the publisher can't add data, and a gateway can't read it" {
   with_server(() => {
+    expect send("gateway", "EPISODES") == "ERR denied"
     expect send("publisher", "EPISODE tower 1:1") == "ERR denied"
     expect send("gateway", "EPISODE tower 2:2") == "OK"
   })
@@ -168,5 +169,80 @@ test "when a batch races with the session's end, only one of them is accepted" {
       ),
     )
     expect replies is ("OK", "ERR conflict") | ("ERR closed", "OK")
+  })
+}
+
+// ## Reports
+
+fn ask(query: Str) -> Text { send("publisher", query) }
+
+const ann_events = "download:1:0:1000:1000 scroll:3000:700 download:2:3000:3500:500"
+
+const ann_report = """
+  OK 6
+  time total_ms=4000 wait_ms=2000
+  data viewed_bytes=1000 wasted_bytes=500
+  speed bytes_per_s=1000
+  pace pixels_per_s=350
+  blank from_ms=0 to_ms=1000 panel=1
+  blank from_ms=3000 to_ms=4000 panel=2
+  """
+
+fn open_anns_session() {
+  upload(["EPISODE tower 800:1000 600:2000", "OPEN tower ann 700"])
+}
+
+test "a session has a report once it's closed, whatever order its events came in" {
+  with_server(() => {
+    expect ask("SESSION tower ann") == "ERR missing"
+    open_anns_session()
+    for at, event in ann_events.words().list().reversed() {
+      upload(["EVENTS tower ann {at + 1} {event}"])
+    }
+
+    expect ask("SESSION tower ann") == "ERR open"
+    upload(["CLOSE tower ann 3 4000"])
+    expect ask("SESSION tower ann") == ann_report
+  })
+}
+
+test "episodes and sessions are listed by name" {
+  with_server(() => {
+    expect ask("EPISODES") == "OK 0"
+    expect ask("SESSIONS 탑") == "ERR missing"
+    upload(["EPISODE 탑 1:1", "EPISODE 탑2 1:1", "OPEN 탑 bo 1", "OPEN 탑 ann 1", "OPEN 탑2 cy 1"])
+    upload(["CLOSE 탑 bo 0 0"])
+    expect ask("EPISODES") == "OK 2\n탑\n탑2"
+    expect ask("EPISODES 탑") == "OK 1\n탑2"
+    expect ask("SESSIONS 탑") == "OK 2\nann open\nbo closed"
+    expect ask("SESSIONS 탑 ann") == "OK 1\nbo closed"
+    expect ask("SESSIONS 탑 bo") == "OK 0"
+  })
+}
+
+test "a batch that two gateways send at once counts once" {
+  with_server(() => {
+    open_anns_session()
+    connect_gateway("other")
+    line = "EVENTS tower ann 1 {ann_events}"
+    replies = simulate(only: [], () => tasks.map(["gateway", "other"], name => send(name, line)))
+    expect replies == ["OK", "OK"]
+    upload(["CLOSE tower ann 1 4000"])
+    expect ask("SESSION tower ann") == ann_report
+  })
+}
+
+// This runs many times, with a crash, a power loss or a bad disk at each write and sync in turn.
+test "whatever fails, a confirmed batch is kept, and one that's sent again counts once" {
+  with_server(() => {
+    open_anns_session()
+    line = "EVENTS tower ann 1 {ann_events}"
+    reply = simulate(() => send("gateway", line))
+
+    reconnect()
+    if reply != "OK" { upload([line]) }
+    upload(["CLOSE tower ann 1 4000"])
+    cut_the_power()
+    expect ask("SESSION tower ann") == ann_report
   })
 }

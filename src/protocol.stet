@@ -4,14 +4,40 @@ import ./events { Attempt, ByteCount, Event, PanelIndex, Position, Scroll, Time 
 import ./names { Name, SessionId }
 import ./rejection { Rejection }
 
+pub type Request = upload(Upload) | query(Query)
+
+pub type Query =
+  | episodes(after: Name?)
+  | sessions(episode: Name, after: Name?)
+  | session(id: SessionId)
+
 pub type Upload =
   | episode(name: Name, episode: Episode)
   | open(id: SessionId, screen: Height)
   | events(id: SessionId, batch: Size, events: List<Event>)
   | close(id: SessionId, batches: Size, end: Time)
 
-pub fn parse(line: [u8]) -> Upload {
+pub fn parse(line: [u8]) -> Request {
   words = (line.utf8() else fail Rejection.unknown).words().list()
+  match words {
+    ["EPISODE" | "OPEN" | "EVENTS" | "CLOSE", ..] => :upload(parse_upload(words))
+    ["EPISODES" | "SESSIONS" | "SESSION", ..] => :query(parse_query(words))
+    else => fail Rejection.unknown
+  }
+}
+
+fn parse_query(words: [Str]) -> Query {
+  match words {
+    ["EPISODES"] => :episodes(none)
+    ["EPISODES", after] => :episodes(parse_name(after))
+    ["SESSIONS", episode] => :sessions(parse_name(episode), none)
+    ["SESSIONS", episode, after] => :sessions(parse_name(episode), parse_name(after))
+    ["SESSION", episode, session] => :session(parse_id(episode, session))
+    else => fail Rejection.args
+  }
+}
+
+fn parse_upload(words: [Str]) -> Upload {
   match words {
     ["EPISODE", name, _, ..] => :episode(parse_name(name), parse_episode(words[2..]))
     ["OPEN", episode, session, screen] => :open(parse_id(episode, session), parse_height(screen))
@@ -19,8 +45,7 @@ pub fn parse(line: [u8]) -> Upload {
       :events(parse_id(episode, session), parse_count(batch, 1), parse_events(words[4..]))
     ["CLOSE", episode, session, batches, end] =>
       :close(parse_id(episode, session), parse_count(batches, 0), parse_end(end))
-    ["EPISODE" | "OPEN" | "EVENTS" | "CLOSE", ..] => fail Rejection.args
-    else => fail Rejection.unknown
+    else => fail Rejection.args
   }
 }
 

@@ -1,6 +1,7 @@
 test "an episode lists each panel's height and bytes" {
   panels: List<Panel> = [Panel { height: 800, bytes: 50_000 }, Panel { height: 1, bytes: 1 }]
-  expect parse("EPISODE 신의탑-1화 800:50000 1:1") == :episode("신의탑-1화", Episode { panels })
+  expect parse("EPISODE 신의탑-1화 800:50000 1:1")
+    == :upload(:episode("신의탑-1화", Episode { panels }))
 }
 
 test "a panel that's malformed or out of range is rejected" {
@@ -26,7 +27,7 @@ test "a batch has scrolls, downloads and cached panels, which are numbered from 
     :cached(0),
   ]
   expect parse("EVENTS e s 7 scroll:5:-40 download:2:10:10:0 cached:1")
-    == :events(SessionId { episode: "e", session: "s" }, 7, batch)
+    == :upload(:events(SessionId { episode: "e", session: "s" }, 7, batch))
 }
 
 test "an event that's malformed or out of range is rejected" {

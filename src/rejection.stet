@@ -13,5 +13,6 @@ pub type Rejection =
   | gap         // An earlier batch of events hasn't arrived.
   | early       // The session would end before one of its scrolls.
   | closed      // The session is closed, so it takes no more events.
+  | open        // The session isn't closed yet, so it has no report.
   | too_many    // The session would have too many events.
   | conflict    // Something different was already sent under this name or number.

@@ -7,8 +7,8 @@ import ./timeline { Timeline }
 
 // Builds a session from panels and events that are written as in the protocol.
 pub fn session(panels: Str, screen: Int, sent: Str, end: Int) -> Timeline {
-  :episode(_, episode) = protocol.parse("EPISODE e {panels}") else panic("not an episode")
-  :events(_, _, batch) = protocol.parse("EVENTS e s 1 {sent}") else panic("not events")
+  :upload(:episode(_, episode)) = protocol.parse("EPISODE e {panels}") else panic("not an episode")
+  :upload(:events(_, _, batch)) = protocol.parse("EVENTS e s 1 {sent}") else panic("not events")
   timeline.from_events(Layout(episode, screen), batch, end)
 }
 

@@ -3,10 +3,13 @@ import server/saved_state
 import server/store
 import ./episode { Episode, Height }
 import ./events { Event, Time }
+import ./layout { Layout }
 import ./names { Name, SessionId }
 import ./rejection { Rejection }
+import ./timeline { Timeline }
 
 const max_events_per_session = 100_000
+const page_size = 1_000
 
 data Session {
   screen: Height,
@@ -105,4 +108,37 @@ pub fn State.close(edit self, id: SessionId, batches: Size, end: Time) {
   if batches < session.batches { fail Rejection.conflict }
   if end < session.last_scroll { fail Rejection.early }
   @sessions.put((id.episode, id.session), Session { ..session, end })
+}
+
+// ## Reads
+
+pub data ListedSession { name: Name, is_closed: Bool }
+
+// All that's known of a closed session.
+pub type Recording { episode: Episode, screen: Height, events: List<Event>, end: Time }
+
+pub fn Recording.timeline(self) -> Timeline {
+  timeline.from_events(Layout(@episode, @screen), @events, @end)
+}
+
+pub fn State.list_episodes(self, after: Name?) -> List<Text> {
+  @episodes.all().after(after).limit(page_size).map(row => row.key())
+}
+
+pub fn State.list_sessions(self, episode: Name, after: Name?) -> List<ListedSession> {
+  if not @episodes.has(episode) { fail Rejection.missing }
+  var rows = @sessions.all().under(episode)
+  if after is some(name) { rows = rows.after((episode, name)) }
+  rows.limit(page_size).map(row => {
+    ListedSession { name: row.key().1, is_closed: row.value().end is not none }
+  })
+}
+
+pub fn State.recording(self, id: SessionId) -> Recording {
+  session = @session(id)
+  end = session.end else fail Rejection.open
+  var events = List<Event>()
+  for row in @batches.all().under((id.episode, id.session)) { events.extend(row.value().events) }
+
+  Recording { episode: @episode(id.episode), screen: session.screen, events, end }
 }

@@ -5,6 +5,7 @@ import server/listener
 import server/rules
 import ./access { Role, Tokens }
 import ./protocol { Upload }
+import ./queries
 import ./rejection { Rejection }
 import ./state { database }
 
@@ -34,6 +35,7 @@ pub fn handle_connection(edit connection: listener.Connection, tokens: Tokens) {
         // The client may be speaking another protocol, so its later lines mustn't run as commands.
         Rejection(:unknown) => return connection.send("ERR unknown\n")
         Rejection(reason) => "ERR {reason.name}"
+        listener.EndReason(reason) => fail reason
         error.Error(failure) => {
           Log.line("can't use the store: {failure}")
           return connection.send("ERR down\n")
@@ -54,10 +56,17 @@ pub fn send_goodbye(socket: net.Conn, reason: listener.EndReason) {
 }
 
 fn respond(role: Role, line: [u8]) -> Text {
-  upload = protocol.parse(line)
-  if role is not :gateway { fail Rejection.denied }
-  save(upload)
-  "OK"
+  match (role, protocol.parse(line)) {
+    (:gateway, :upload(upload)) => {
+      save(upload)
+      "OK"
+    }
+    (:publisher, :query(query)) => {
+      lines = queries.answer(query)
+      (["OK {lines.size}"] + lines).join("\n")
+    }
+    (:gateway, :query(_)) | (:publisher, :upload(_)) => fail Rejection.denied
+  }
 }
 
 fn save(upload: Upload) {
