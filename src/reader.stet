@@ -1,0 +1,40 @@
+// Takes the waiting out of a recorded session, which leaves what its reader would do in a replay.
+import ./estimates { Rate }
+import ./events { Position }
+import ./layout { Span }
+import ./timeline { Timeline }
+import ./waiting
+
+pub type Length = Int where it >= 1
+
+// The reader scrolls to `top`, waits for its pictures, and then reads. If they really moved on
+// while it was still blank, they have `patience_ms`, and never stay for longer than that.
+pub data Stop { top: Position, visible: Span, reading_ms: Length, patience_ms: Length? }
+
+pub fn stops(recorded: Timeline) -> List<Stop> {
+  blank_ms = waiting.by_stay(recorded)
+  pace = estimates.pace(recorded)
+  screen = recorded.layout.screen
+  var found = List<Stop>()
+  for at, stay in recorded.stays {
+    stay_ms = stay.to - stay.from
+    visible = recorded.layout.visible(stay.top)
+    if blank_ms[at] < stay_ms {
+      reading_ms = stay_ms - blank_ms[at]
+      found.push(Stop { top: stay.top, visible, reading_ms, patience_ms: none })
+      continue
+    }
+
+    // They would have read what their next scroll took off the screen, or at the end, all of it.
+    distance = if recorded.stays.get(at + 1) is some(next) { next.top - stay.top } else { screen }
+    reading_ms = time_to_read(min(distance.abs(), screen), pace, stay_ms)
+    found.push(Stop { top: stay.top, visible, reading_ms, patience_ms: stay_ms })
+  }
+
+  found
+}
+
+// Taking a wait away never makes a reader slower. With no pace to go by, they keep their real time.
+fn time_to_read(pixels: Int, pace: Rate?, recorded_ms: Int) -> Int {
+  min((pixels * 1000).ceil_div(pace else return recorded_ms), recorded_ms)
+}

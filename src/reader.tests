@@ -1,0 +1,35 @@
+import ./samples { Sample, session }
+
+// Each stop's reading time and patience. Panel 2 never arrives.
+fn times(sent: Str, end: Int) -> List<(Int, Int?)> {
+  found = stops(session("2000:10 9000:10", 1000, sent, end))
+  found.map(stop => (Int(stop.reading_ms), stop.patience_ms.map(ms => Int(ms))))
+}
+
+test "a reader who waited reads for as long as they did after the wait" {
+  expect times("download:1:0:9000:10 scroll:11000:500", 12_000) == [(2000, none), (1000, none)]
+}
+
+test "a reader who left a blank screen would have read it at their natural pace" {
+  // The pace is 500 pixels a second. They go on by 100 pixels, jump, and leave.
+  sent = "cached:1 scroll:2000:1000 scroll:4000:2000 scroll:9000:2100 scroll:15000:7000"
+  expect times(sent, 22_000)[2..] == [(200, some(5000)), (2000, some(6000)), (2000, some(7000))]
+}
+
+test "a reader who flicked past a blank screen is no slower for it" {
+  expect times("cached:1 scroll:2000:1000 scroll:4000:2000 scroll:4050:3000", 4060)[2]
+    == (50, some(50))
+}
+
+test "a reader who never saw a picture keeps their real timing" {
+  expect times("scroll:3000:500", 4000) == [(3000, some(3000)), (1000, some(1000))]
+}
+
+test "there's a stop for each stay, and none is read for longer than it lasted" (sample: Sample) {
+  recorded = sample.recorded()
+  found = stops(recorded)
+  expect found.size == recorded.stays.size
+  for at, stay in recorded.stays {
+    expect found[at].top == stay.top and found[at].reading_ms <= stay.to - stay.from
+  }
+}
