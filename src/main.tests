@@ -246,3 +246,36 @@ test "whatever fails, a confirmed batch is kept, and one that's sent again count
     expect ask("SESSION tower ann") == ann_report
   })
 }
+
+// ## Replays
+
+// Each panel fills the screen. Ann and Bo take two seconds to read one, and download 1,000 and 500
+// bytes a second. Cy's pictures never came, and Di is still reading.
+fn upload_four_readers() {
+  upload(["EPISODE tower 1000:1000 1000:4000 1000:1000"])
+  for name in ["ann", "bo", "cy", "di"] { upload(["OPEN tower {name} 1000"]) }
+
+  upload([
+    "EVENTS tower ann 1 download:1:0:1000:1000 scroll:3000:1000 download:2:3000:7000:4000",
+    "CLOSE tower ann 1 9000",
+    "EVENTS tower bo 1 download:1:0:2000:1000",
+    "CLOSE tower bo 1 4000",
+    "CLOSE tower cy 0 700",
+  ])
+}
+
+test "rules are compared over the sessions that can be replayed" {
+  with_server(() => {
+    expect ask("COMPARE tower") == "ERR missing"
+    upload_four_readers()
+    expect ask("COMPARE tower visible panels:1").lines() == [
+      "OK 4",
+      "sessions replayed=2 open=1 no_speed=1 no_speed_wait_ms=700",
+      "recorded wait_ms=7000 median_wait_ms=2000 viewed_bytes=6000 wasted_bytes=0",
+      "visible wait_ms=7000 median_wait_ms=2000 viewed_bytes=6000 wasted_bytes=0 saved_ms=0 extra_wasted_bytes=0",
+      "panels:1 wait_ms=5000 median_wait_ms=2000 viewed_bytes=6000 wasted_bytes=2000 saved_ms=2000 extra_wasted_bytes=2000",
+    ]
+    expect ask("COMPARE tower").lines().map(line => line.cut(' ').0)[3..]
+      == ["visible", "panels:1", "panels:3", "screens:5", "seconds:10", "all"]
+  })
+}

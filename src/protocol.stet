@@ -1,8 +1,12 @@
 // Parses a line into a request. README.md describes the commands.
 import ./episode { Episode, FileSize, Height, Panel, max_panels }
 import ./events { Attempt, ByteCount, Event, PanelIndex, Position, Scroll, Time }
+import ./loading { Amount, Rule }
 import ./names { Name, SessionId }
 import ./rejection { Rejection }
+
+const max_rules = 32
+const usual_rules: List<Rule> = [:visible, :panels(1), :panels(3), :screens(5), :seconds(10), :all]
 
 pub type Request = upload(Upload) | query(Query)
 
@@ -10,6 +14,7 @@ pub type Query =
   | episodes(after: Name?)
   | sessions(episode: Name, after: Name?)
   | session(id: SessionId)
+  | compare(episode: Name, rules: List<Rule>)
 
 pub type Upload =
   | episode(name: Name, episode: Episode)
@@ -21,7 +26,7 @@ pub fn parse(line: [u8]) -> Request {
   words = (line.utf8() else fail Rejection.unknown).words().list()
   match words {
     ["EPISODE" | "OPEN" | "EVENTS" | "CLOSE", ..] => :upload(parse_upload(words))
-    ["EPISODES" | "SESSIONS" | "SESSION", ..] => :query(parse_query(words))
+    ["EPISODES" | "SESSIONS" | "SESSION" | "COMPARE", ..] => :query(parse_query(words))
     else => fail Rejection.unknown
   }
 }
@@ -33,6 +38,9 @@ fn parse_query(words: [Str]) -> Query {
     ["SESSIONS", episode] => :sessions(parse_name(episode), none)
     ["SESSIONS", episode, after] => :sessions(parse_name(episode), parse_name(after))
     ["SESSION", episode, session] => :session(parse_id(episode, session))
+    ["COMPARE", episode] => :compare(parse_name(episode), usual_rules)
+    ["COMPARE", episode, ..] if words.size - 2 <= max_rules =>
+      :compare(parse_name(episode), words[2..].map(word => parse_rule(word)))
     else => fail Rejection.args
   }
 }
@@ -67,6 +75,21 @@ fn parse_count(word: Str, least: Int) -> Size {
   count = Size.of(parse_number(word)) else fail Rejection.bad_number
   if count < least { fail Rejection.bad_number }
   count
+}
+
+fn parse_rule(word: Str) -> Rule {
+  match word.split(':').list() {
+    ["visible"] => :visible
+    ["panels", amount] => :panels(parse_amount(amount))
+    ["screens", amount] => :screens(parse_amount(amount))
+    ["seconds", amount] => :seconds(parse_amount(amount))
+    ["all"] => :all
+    else => fail Rejection.bad_rule
+  }
+}
+
+fn parse_amount(word: Str) -> Amount {
+  Amount.of(word.to_int() else fail Rejection.bad_rule) else fail Rejection.bad_rule
 }
 
 fn parse_episode(words: [Str]) -> Episode {

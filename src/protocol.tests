@@ -53,6 +53,18 @@ test "a number that's out of range is rejected" {
 
 expect parse("EVENTS e s 1") fails Rejection.args
 
+test "a rule reads back as it's printed" (rule: Rule) { expect parse_rule("{rule}") == rule }
+
+test "a rule that's unknown or out of range is rejected" {
+  rule = each("psychic", "all:1", "panels", "panels:0", "screens:1001", "seconds:1.5")
+  expect parse("COMPARE e visible {rule}") fails Rejection.bad_rule
+}
+
+test "up to 32 rules can be compared" {
+  expect parse("COMPARE e{" all".repeat(32)}") == :query(:compare("e", List.filled(32, Rule.all)))
+  expect parse("COMPARE e{" all".repeat(33)}") fails Rejection.args
+}
+
 test "no line makes the parser panic" (line: List<u8>) {
   _ = parse(line) catch _ { return }
 }

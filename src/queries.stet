@@ -3,11 +3,15 @@
 import cores
 import server/listener
 import server/store
-import ./names { SessionId }
+import ./comparison { Comparison }
+import ./loading { Rule }
+import ./names { Name, SessionId }
 import ./protocol { Query }
+import ./replay { Script }
 import ./reports
 import ./state { database, State }
 import ./timeline { Timeline }
+import ./waiting
 
 // Returns the lines of the answer.
 pub fn answer(query: Query) -> List<Text> {
@@ -19,6 +23,67 @@ pub fn answer(query: Query) -> List<Text> {
       page.map(listed => "{listed.name} {if listed.is_closed { "closed" } else { "open" }}")
     }
     :session(id) => study(snapshot, id, recorded => reports.session(recorded))
+    :compare(episode, rules) => compare(snapshot, episode, rules)
+  }
+}
+
+fn compare(snapshot: Frozen<State>, episode: Name, rules: [Rule]) -> List<Text> {
+  var totals = Comparison(rules)
+  coverage = replay_each(
+    snapshot,
+    episode,
+    (recorded, script) => comparison.costs(recorded, script, rules),
+    costs => totals.add(costs),
+  )
+  [coverage.line()] + totals.lines()
+}
+
+// Which of an episode's sessions a report covers. One that downloaded nothing can't be replayed,
+// but may have been all blank, so its waiting is still shown.
+type Coverage { replayed: Int = 0, open: Int = 0, no_speed: Int = 0, no_speed_wait_ms: Int = 0 }
+
+fn Coverage.line(self) -> Text {
+  left_out = "open={@open} no_speed={@no_speed} no_speed_wait_ms={@no_speed_wait_ms}"
+  "sessions replayed={@replayed} {left_out}"
+}
+
+type Finding<T: Copy + Owned> = replayed(T) | no_speed(wait_ms: Int)
+
+// Does `work` on each session that can be replayed, and passes the result to `collect`. Only one
+// session is in memory at a time.
+fn replay_each<T: Copy + Owned>(
+  snapshot: Frozen<State>,
+  episode: Name,
+  work: pure fn(Timeline, Script) -> T,
+  collect: fn(T),
+) -> Coverage {
+  var coverage = Coverage {}, after: Name? = none
+  loop {
+    page = store.read_state(snapshot, state => state.list_sessions(episode, after))
+    after = page.last()?.name else return coverage
+    for listed in page {
+      if not listed.is_closed {
+        coverage.open += 1
+        continue
+      }
+
+      id = SessionId { episode, session: listed.name }
+      finding = study(snapshot, id, recorded => match replay.script_of(recorded) {
+        some(script) => Finding<T>.replayed(work(recorded, script))
+        none => Finding<T>.no_speed(waiting.total_ms(recorded))
+      })
+
+      match finding {
+        :replayed(value) => {
+          coverage.replayed += 1
+          collect(value)
+        }
+        :no_speed(wait_ms) => {
+          coverage.no_speed += 1
+          coverage.no_speed_wait_ms += wait_ms
+        }
+      }
+    }
   }
 }
 

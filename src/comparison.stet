@@ -1,0 +1,60 @@
+// Compares loading rules over an episode's sessions, by how much waiting and wasted data each
+// causes.
+import ./loading { Rule }
+import ./replay { Script }
+import ./timeline { Timeline }
+import ./usage { Usage }
+import ./waiting
+
+// What one session cost, as it was recorded or under one rule.
+pub data Cost { wait_ms: Int, used: Usage }
+
+pub data Costs { recorded: Cost, by_rule: List<Cost> }
+
+pub fn costs(recorded: Timeline, script: Script, rules: [Rule]) -> Costs {
+  by_rule = rules.map(rule => cost(replay.run(script, recorded.layout, rule).timeline))
+  Costs { recorded: cost(recorded), by_rule }
+}
+
+fn cost(session: Timeline) -> Cost {
+  Cost { wait_ms: waiting.total_ms(session), used: usage.measure(session) }
+}
+
+type Tally { waits: List<Int> = [], wait_ms: i128 = 0, viewed: i128 = 0, wasted: i128 = 0 }
+
+fn Tally.add(edit self, session: Cost) {
+  @waits.push(session.wait_ms)
+  @wait_ms += session.wait_ms
+  @viewed += session.used.viewed
+  @wasted += session.used.wasted
+}
+
+// A few very slow sessions can make up most of the total, so the median is given too.
+fn Tally.fields(self) -> Text {
+  median = if @waits.is_empty() { "unknown" } else { "{@waits.sorted()[(@waits.size - 1) / 2]}" }
+  "wait_ms={@wait_ms} median_wait_ms={median} viewed_bytes={@viewed} wasted_bytes={@wasted}"
+}
+
+pub type Comparison { rules: List<Rule>, recorded: Tally = Tally {}, by_rule: List<Tally> }
+
+pub fn Comparison.new(rules: [Rule]) -> Comparison {
+  Comparison { rules, by_rule: rules.map(_ => Tally {}) }
+}
+
+pub fn Comparison.add(edit self, session: Costs) {
+  @recorded.add(session.recorded)
+  for at, replayed in session.by_rule { @by_rule[at].add(replayed) }
+}
+
+// Each rule's trade is against the first rule and not the recording, since a replay simplifies the
+// connection, and that difference isn't any rule's doing.
+pub fn Comparison.lines(self) -> List<Text> {
+  var lines: List<Text> = ["recorded {@recorded.fields()}"]
+  for at, tally in @by_rule {
+    saved_ms = @by_rule[0].wait_ms - tally.wait_ms
+    extra = tally.wasted - @by_rule[0].wasted
+    lines.push("{@rules[at]} {tally.fields()} saved_ms={saved_ms} extra_wasted_bytes={extra}")
+  }
+
+  lines
+}
