@@ -1,5 +1,5 @@
 // Where an episode's panels lie, and which of them a reader's screen shows.
-import ./episode { Episode, Height, Panel }
+import ./episode { Episode, FileSize, Height, Panel }
 
 pub type Layout {
   pub readonly panels: List<Panel>,
@@ -15,6 +15,12 @@ pub fn Layout.new(episode: Episode, screen: Height) -> Layout {
   for at, panel in episode.panels { edges.push(edges[at] + panel.height) }
 
   Layout { panels: episode.panels, edges, screen }
+}
+
+// The same layout, with another file size for one panel.
+pub fn Layout.with_size(take self, panel: Size, bytes: FileSize) -> Layout {
+  @panels[panel].bytes = bytes
+  self
 }
 
 // Counts the panels that begin above this position.

@@ -279,3 +279,17 @@ test "rules are compared over the sessions that can be replayed" {
       == ["visible", "panels:1", "panels:3", "screens:5", "seconds:10", "all"]
   })
 }
+
+test "the publisher is told which panels to shrink" {
+  with_server(() => {
+    expect ask("SHRINK tower all 50") == "ERR missing"
+    upload_four_readers()
+    expect ask("SHRINK tower panels:1 25").lines() == [
+      "OK 4",
+      "sessions replayed=2 open=1 no_speed=1 no_speed_wait_ms=700",
+      "baseline wait_ms=5000",
+      "shrink panel=1 bytes=1000 shrunk_bytes=250 saved_ms=2250",
+      "shrink panel=2 bytes=4000 shrunk_bytes=1000 saved_ms=2000",
+    ]
+  })
+}

@@ -4,6 +4,7 @@ import ./events { Attempt, ByteCount, Event, PanelIndex, Position, Scroll, Time 
 import ./loading { Amount, Rule }
 import ./names { Name, SessionId }
 import ./rejection { Rejection }
+import ./shrinking { Percent }
 
 const max_rules = 32
 const usual_rules: List<Rule> = [:visible, :panels(1), :panels(3), :screens(5), :seconds(10), :all]
@@ -15,6 +16,7 @@ pub type Query =
   | sessions(episode: Name, after: Name?)
   | session(id: SessionId)
   | compare(episode: Name, rules: List<Rule>)
+  | shrink(episode: Name, rule: Rule, percent: Percent)
 
 pub type Upload =
   | episode(name: Name, episode: Episode)
@@ -26,7 +28,7 @@ pub fn parse(line: [u8]) -> Request {
   words = (line.utf8() else fail Rejection.unknown).words().list()
   match words {
     ["EPISODE" | "OPEN" | "EVENTS" | "CLOSE", ..] => :upload(parse_upload(words))
-    ["EPISODES" | "SESSIONS" | "SESSION" | "COMPARE", ..] => :query(parse_query(words))
+    ["EPISODES" | "SESSIONS" | "SESSION" | "COMPARE" | "SHRINK", ..] => :query(parse_query(words))
     else => fail Rejection.unknown
   }
 }
@@ -41,6 +43,8 @@ fn parse_query(words: [Str]) -> Query {
     ["COMPARE", episode] => :compare(parse_name(episode), usual_rules)
     ["COMPARE", episode, ..] if words.size - 2 <= max_rules =>
       :compare(parse_name(episode), words[2..].map(word => parse_rule(word)))
+    ["SHRINK", episode, rule, percent] =>
+      :shrink(parse_name(episode), parse_rule(rule), parse_percent(percent))
     else => fail Rejection.args
   }
 }
@@ -70,6 +74,10 @@ fn parse_height(word: Str) -> Height {
 }
 
 fn parse_end(word: Str) -> Time { Time.of(parse_number(word)) else fail Rejection.bad_number }
+
+fn parse_percent(word: Str) -> Percent {
+  Percent.of(parse_number(word)) else fail Rejection.bad_number
+}
 
 fn parse_count(word: Str, least: Int) -> Size {
   count = Size.of(parse_number(word)) else fail Rejection.bad_number

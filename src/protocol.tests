@@ -47,7 +47,14 @@ test "an event that's malformed or out of range is rejected" {
 }
 
 test "a number that's out of range is rejected" {
-  line = each("OPEN e s 0", "EVENTS e s 0 cached:1", "CLOSE e s -1 5", "CLOSE e s 1 86400001")
+  line = each(
+    "OPEN e s 0",
+    "EVENTS e s 0 cached:1",
+    "CLOSE e s -1 5",
+    "CLOSE e s 1 86400001",
+    "SHRINK e all 0",
+    "SHRINK e all 100",
+  )
   expect parse(line) fails Rejection.bad_number
 }
 

@@ -9,6 +9,7 @@ import ./names { Name, SessionId }
 import ./protocol { Query }
 import ./replay { Script }
 import ./reports
+import ./shrinking { Percent, Ranking }
 import ./state { database, State }
 import ./timeline { Timeline }
 import ./waiting
@@ -24,6 +25,7 @@ pub fn answer(query: Query) -> List<Text> {
     }
     :session(id) => study(snapshot, id, recorded => reports.session(recorded))
     :compare(episode, rules) => compare(snapshot, episode, rules)
+    :shrink(episode, rule, percent) => shrink(snapshot, episode, rule, percent)
   }
 }
 
@@ -36,6 +38,17 @@ fn compare(snapshot: Frozen<State>, episode: Name, rules: [Rule]) -> List<Text> 
     costs => totals.add(costs),
   )
   [coverage.line()] + totals.lines()
+}
+
+fn shrink(snapshot: Frozen<State>, episode: Name, rule: Rule, percent: Percent) -> List<Text> {
+  var ranking = Ranking(store.read_state(snapshot, state => state.episode(episode)), percent)
+  coverage = replay_each(
+    snapshot,
+    episode,
+    (recorded, script) => shrinking.savings(script, recorded.layout, rule, percent),
+    savings => ranking.add(savings),
+  )
+  [coverage.line()] + ranking.lines()
 }
 
 // Which of an episode's sessions a report covers. One that downloaded nothing can't be replayed,

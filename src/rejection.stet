@@ -6,7 +6,7 @@ pub type Rejection =
   | args        // It has too few or too many arguments.
   | bad_name    // A name is too long, or has a character that can't be printed.
   | bad_panel   // A panel is malformed or out of range.
-  | bad_number  // A height, a count or a time is malformed or out of range.
+  | bad_number  // A height, a count, a time or a percentage is malformed or out of range.
   | bad_event   // An event is malformed or out of range.
   | bad_rule    // A loading rule is unknown, or its amount is out of range.
   | missing     // There's no such episode or session.

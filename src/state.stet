@@ -45,7 +45,9 @@ pub State is saved_state.Stored {
   }
 }
 
-fn State.episode(self, name: Name) -> Episode { @episodes.get(name) else fail Rejection.missing }
+pub fn State.episode(self, name: Name) -> Episode {
+  @episodes.get(name) else fail Rejection.missing
+}
 
 fn State.session(self, id: SessionId) -> Session {
   @sessions.get((id.episode, id.session)) else fail Rejection.missing

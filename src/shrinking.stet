@@ -1,0 +1,53 @@
+// Finds the panels that are worth shrinking, by replaying each session with one panel made smaller.
+// Blaming the panel that was blank isn't enough, since a large one may come in time and delay
+// others.
+import ./episode { Episode, FileSize, Panel }
+import ./layout { Layout }
+import ./loading { Rule }
+import ./replay { Script }
+
+// How much of its file a shrunk panel keeps.
+pub type Percent = Int where 1 <= it <= 99
+
+fn shrunk_size(bytes: FileSize, percent: Percent) -> FileSize { (bytes * percent).ceil_div(100) }
+
+// One session's waiting under a rule, and how much less there'd be with each panel shrunk alone.
+pub data Savings { wait_ms: Int, by_panel: List<Int> }
+
+pub fn savings(script: Script, layout: Layout, rule: Rule, percent: Percent) -> Savings {
+  baseline = replay.run(script, layout, rule)
+  var by_panel = List.filled(layout.panels.size, 0)
+
+  // The size of a panel that was never requested makes no difference.
+  for download in baseline.timeline.downloads {
+    bytes = shrunk_size(layout.panels[download.panel].bytes, percent)
+    trial = replay.run(script, layout.with_size(download.panel, bytes), rule)
+    by_panel[download.panel] = baseline.wait_ms - trial.wait_ms
+  }
+
+  Savings { wait_ms: baseline.wait_ms, by_panel }
+}
+
+pub type Ranking { panels: List<Panel>, percent: Percent, wait_ms: i128 = 0, saved_ms: List<i128> }
+
+pub fn Ranking.new(episode: Episode, percent: Percent) -> Ranking {
+  Ranking { panels: episode.panels, percent, saved_ms: List.filled(episode.panels.size, i128(0)) }
+}
+
+pub fn Ranking.add(edit self, session: Savings) {
+  @wait_ms += session.wait_ms
+  for panel, saved_ms in session.by_panel { @saved_ms[panel] += saved_ms }
+}
+
+// Lists the panels whose shrinking would help, with the most helpful first.
+pub fn Ranking.lines(self) -> List<Text> {
+  helpful = List.filled_by(@panels.size, panel => panel).filter(panel => @saved_ms[panel] > 0)
+  var lines: List<Text> = ["baseline wait_ms={@wait_ms}"]
+  for panel in helpful.sorted_by(panel => -@saved_ms[panel]) {
+    bytes = @panels[panel].bytes
+    sizes = "bytes={bytes} shrunk_bytes={shrunk_size(bytes, @percent)}"
+    lines.push("shrink panel={panel + 1} {sizes} saved_ms={@saved_ms[panel]}")
+  }
+
+  lines
+}
