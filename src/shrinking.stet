@@ -21,7 +21,7 @@ pub fn savings(script: Script, layout: Layout, rule: Rule, percent: Percent) -> 
   // The size of a panel that was never requested makes no difference.
   for download in baseline.timeline.downloads {
     bytes = shrunk_size(layout.panels[download.panel].bytes, percent)
-    trial = replay.run(script, layout.with_size(download.panel, bytes), rule)
+    trial = replay.run(script, (copy layout).with_size(download.panel, bytes), rule)
     by_panel[download.panel] = baseline.wait_ms - trial.wait_ms
   }
 

@@ -1,6 +1,7 @@
 // Handles one connection. An upload gets its reply only once it's safely on disk.
 import error
 import net
+import tasks
 import server/listener
 import server/rules
 import ./access { Role, Tokens }
@@ -17,6 +18,10 @@ pub const options: listener.Options = listener.Options {
   request_read_timeout: 30s,
   shutdown_timeout: 4s,
   memory_per_connection: 16 * max_line_size,
+
+  // SHRINK can spend about ten seconds on the largest session, which is all that the default
+  // allows.
+  limits: tasks.Limits { cpu: :per_slice(2m) },
 }
 
 pub fn handle_connection(edit connection: listener.Connection, tokens: Tokens) {

@@ -1,0 +1,124 @@
+#!/usr/bin/env python3
+"""Runs the built server on the largest session, on more sessions than fit in a page, and through a kill.
+
+The test runner sets PROGRAM and PORT.
+"""
+import os
+import socket
+import subprocess
+import time
+from concurrent.futures import ThreadPoolExecutor
+
+PORT = int(os.environ["PORT"])
+COMMAND = [os.environ["PROGRAM"], "--listen", f"127.0.0.1:{PORT}"]
+TOKENS = {"gateway": "gateway-0123456789abcdef", "publisher": "publisher-0123456789abcdef"}
+SETTINGS = {f"{role.upper()}_TOKENS": f"test:{token}" for role, token in TOKENS.items()}
+
+
+def start_server():
+    server = subprocess.Popen(COMMAND, env=os.environ | SETTINGS, stdout=subprocess.PIPE)
+    assert server.stdout.readline().startswith(b"listening on")
+    return server
+
+
+class Client:
+    def __init__(self, role):
+        self.stream = socket.create_connection(("127.0.0.1", PORT), timeout=120).makefile("rw")
+        self.upload(f"AUTH {role} {TOKENS[role]}")
+
+    def send(self, line):
+        print(line, file=self.stream, flush=True)
+        return self.stream.readline().strip()
+
+    def upload(self, line):
+        reply = self.send(line)
+        assert reply == "OK", (line[:60], reply)
+
+    def upload_events(self, session, screen, events):
+        """Opens a session and sends its events. Returns the number of batches."""
+        self.upload(f"OPEN {session} {screen}")
+        batches = [events[at:at + 2000] for at in range(0, len(events), 2000)]
+        for number, batch in enumerate(batches, 1):
+            self.upload(f"EVENTS {session} {number} {' '.join(batch)}")
+        return len(batches)
+
+    def ask(self, query):
+        began = time.monotonic()
+        status, count = self.send(query).split()
+        assert status == "OK", (query, count)
+        lines = [self.stream.readline().strip() for _ in range(int(count))]
+        print(f"{time.monotonic() - began:5.2f} s  {query[:60]}")
+        return lines
+
+
+def check_largest_session():
+    # Panel n arrives 10 ms after the reader reaches it, and they scroll 99 times in each.
+    gateway, publisher = Client("gateway"), Client("publisher")
+    gateway.upload("EPISODE long" + " 990:100000000" * 1000)
+    events = [f"download:{n + 1}:{n * 9900}:{n * 9900 + 10}:100000000" for n in range(1000)]
+    events += [f"scroll:{n * 100}:{n * 10}" for n in range(99_000)]
+    batches = gateway.upload_events("long ann", 1, events)
+    assert gateway.send(f"EVENTS long ann {batches + 1} cached:1") == "ERR too_many"
+    gateway.upload(f"CLOSE long ann {batches} 9900000")
+
+    report = publisher.ask("SESSION long ann")
+    assert report[:2] == ["time total_ms=9900000 wait_ms=10000", "data viewed_bytes=100000000000 wasted_bytes=0"]
+    assert len(report) == 4 + 1000
+    assert publisher.ask("COMPARE long visible" + " seconds:1000" * 31)[2].startswith("visible wait_ms=10000 ")
+
+    # Uploads go on while the slowest report is worked out.
+    with ThreadPoolExecutor(1) as pool:
+        shrinking = pool.submit(publisher.ask, "SHRINK long seconds:1000 50")
+        time.sleep(0.2)
+        gateway.upload("OPEN long bo 1")
+        assert not shrinking.done()
+        assert shrinking.result()[2] == "shrink panel=1 bytes=100000000 shrunk_bytes=50000000 saved_ms=5"
+
+
+def check_most_panels_on_screen():
+    gateway, publisher = Client("gateway"), Client("publisher")
+    gateway.upload("EPISODE thin" + " 1:100000000" * 1000)
+    events = ["download:1:0:86400000:1", "cached:1"] + [f"scroll:{n * 864}:{-(n % 2)}" for n in range(99_998)]
+    gateway.upload(f"CLOSE thin ann {gateway.upload_events('thin ann', 1_000_000, events)} 86400000")
+    assert publisher.ask("SESSION thin ann")[0] == "time total_ms=86400000 wait_ms=86400000"
+    assert publisher.ask("COMPARE thin")[2].startswith("visible wait_ms=86400000 ")
+    assert publisher.ask("SHRINK thin all 1")[1:] == ["baseline wait_ms=86400000"]
+
+
+def upload_many_sessions():
+    def upload_some(first):
+        gateway = Client("gateway")
+        gateway.upload("EPISODE short 1000:500 1000:500")
+        for number in range(first, first + 50):
+            gateway.upload_events(f"short {number:04}", 1000, ["download:1:0:250:500"])
+            gateway.upload(f"CLOSE short {number:04} 1 2000")
+
+    with ThreadPoolExecutor(21) as pool:
+        list(pool.map(upload_some, range(0, 1050, 50)))
+
+
+def check_many_sessions():
+    publisher = Client("publisher")
+    assert publisher.ask("SESSIONS short") == [f"{n:04} closed" for n in range(1000)]
+    assert publisher.ask("SESSIONS short 0999") == [f"{n:04} closed" for n in range(1000, 1050)]
+    coverage, _, _, eager = publisher.ask("COMPARE short visible all")
+    assert coverage.startswith("sessions replayed=1050 open=0 ")
+    assert eager.endswith(" saved_ms=0 extra_wasted_bytes=525000")
+
+
+same_tokens = SETTINGS | {"PUBLISHER_TOKENS": SETTINGS["GATEWAY_TOKENS"]}
+assert subprocess.run(COMMAND, env=os.environ | same_tokens, timeout=20).returncode == 2
+
+server = start_server()
+try:
+    check_largest_session()
+    check_most_panels_on_screen()
+    upload_many_sessions()
+    server.kill()
+    server.wait()
+    server = start_server()
+    check_many_sessions()
+    server.terminate()
+    assert server.wait(20) == 0
+finally:
+    server.kill()
