@@ -6,6 +6,14 @@ pub type Layout {
   pub readonly edges: List<Int>,  // Panel i runs from edges[i] down to edges[i + 1].
   pub readonly screen: Height,
 }
+  claim @edges.size == @panels.size + 1 and @edges[0] == 0
+  claim every at, panel in @panels { @edges[at + 1] == @edges[at] + panel.height }
+  claim @edges.is_sorted()
+
+// Whether some row of this panel's pixels is on the screen.
+pub spec fn Layout.shows(self, panel: Int, top: Int) -> Bool {
+  0 <= panel < @panels.size and @edges[panel] < top + @screen and top < @edges[panel + 1]
+}
 
 // The panels from `first` up to `end`, not including `end`.
 pub data Span { first: Size, end: Size }
@@ -25,10 +33,15 @@ pub fn Layout.with_size(take self, panel: Size, bytes: FileSize) -> Layout {
 
 // Counts the panels that begin above this position.
 pub fn Layout.count_above(self, position: Int) -> Size {
+  claim result <= @panels.size
+  claim every panel in 0..@panels.size { (panel < result) == (@edges[panel] < position) }
+
   @edges[..@panels.size].partition_point(edge => edge < position)
 }
 
-// The panels that have at least one row of pixels on the screen.
 pub fn Layout.visible(self, top: Int) -> Span {
+  claim result.first <= result.end <= @panels.size
+  claim every panel: Int { (result.first <= panel < result.end) == @shows(panel, top) }
+
   Span { first: @edges[1..].partition_point(edge => edge <= top), end: @count_above(top + @screen) }
 }

@@ -6,20 +6,41 @@ import ./layout { Layout }
 pub const no_arrival = Int.max_value()
 
 // The screen stood at `top` from `from` until just before `to`.
-pub data Stay { top: Position, from: Size, to: Size }
+pub data Stay { top: Position, from: Size, to: Size } where from < to
 
 pub data Download { panel: PanelIndex, start: Size, end: Size, bytes: ByteCount }
 
 pub data Timeline {
   layout: Layout,
-  stays: List<Stay>,  // The first begins at 0, and each of the others where the last one ended.
+  stays: List<Stay>,
   downloads: List<Download>,
   cached: List<PanelIndex>,  // The panels that the app already had when the session began.
+}
+
+// The first stay begins at 0, and each of the others where the last one ended.
+pub spec fn is_unbroken(stays: [Stay]) -> Bool {
+  every at, stay in stays {
+    stay.from == if at == 0 { 0 } else { stays[at - 1].to }
+  }
+}
+
+pub spec fn Timeline.has_picture(self, panel: Int, time: Int) -> Bool {
+  @cached.any(each => each == panel) or @delivers(@downloads, panel, time)
+}
+
+// Whether one of these downloads had brought all of the panel by this time.
+pub spec fn Timeline.delivers(self, downloads: [Download], panel: Int, time: Int) -> Bool {
+  size = @layout.panels.get(panel)?.bytes
+  any each in downloads {
+    each.panel == panel and each.end <= time and size == each.bytes
+  }
 }
 
 // Events may be in any order. The reader is at the top of the episode until a scroll says
 // otherwise.
 pub fn from_events(take layout: Layout, events: [Event], end: Time) -> Timeline {
+  claim is_unbroken(result.stays)
+
   var scrolls = List<Scroll>(), downloads = List<Download>(), cached = List<PanelIndex>()
   for event in events {
     match event {
@@ -49,6 +70,8 @@ pub fn from_events(take layout: Layout, events: [Event], end: Time) -> Timeline 
 // A position that's reported again lengthens its stay, so results don't depend on how often an idle
 // app reports.
 fn stay_until(edit stays: List<Stay>, top: Position, to: Size) {
+  claim if is_unbroken(old stays) { is_unbroken(stays) }
+
   from = stays.last()?.to else 0
   if to <= from { return }
   if stays.last()?.top == top {
@@ -66,9 +89,28 @@ pub fn Timeline.is_whole(self, download: Download) -> Bool {
 
 // When each panel's picture was first there to show.
 pub fn Timeline.arrivals(self) -> List<Int> {
+  claim result.size == @layout.panels.size
+  claim every panel in 0..result.size {
+    every time: Size { (result[panel] <= time) == @has_picture(panel, time) }
+  }
+
   var times = List.filled(@layout.panels.size, no_arrival)
-  for panel in @cached { times[panel] = 0 }
-  for download in @downloads {
+  for at, cached in @cached {
+    invariant every panel, time in times {
+      time == if @cached[..at].any(each => each == panel) { 0 } else { no_arrival }
+    }
+
+    times[cached] = 0
+  }
+
+  for at, download in @downloads {
+    invariant every panel in 0..times.size {
+      every time: Size {
+        (times[panel] <= time)
+          == (@cached.any(each => each == panel) or @delivers(@downloads[..at], panel, time))
+      }
+    }
+
     if @is_whole(download) {
       times[download.panel] = min(times[download.panel], download.end)
     }
