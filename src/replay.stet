@@ -6,7 +6,7 @@ import ./events { PanelIndex }
 import ./layout { Layout, Span }
 import ./loading { Rule }
 import ./reader { Stop }
-import ./timeline { Download, Stay, Timeline }
+import ./timeline { Download, Stay, Timeline, is_unbroken }
 
 // What stays the same whichever rule is tried. A rule never gets to see this.
 pub data Script { stops: List<Stop>, cached: List<PanelIndex>, speed: Rate }
@@ -22,6 +22,8 @@ pub fn script_of(recorded: Timeline) -> Script? {
 pub data Outcome { timeline: Timeline, wait_ms: Int }
 
 pub fn run(script: Script, layout: Layout, rule: Rule) -> Outcome {
+  claim is_unbroken(result.timeline.stays)
+
   var link = Link(script, layout), stays = List<Stay>(), wait_ms = 0
   for stop in script.stops {
     now = stays.last()?.to else 0

@@ -1,7 +1,14 @@
 // Divides a session's downloaded bytes into those that the reader saw and those that were wasted.
-import ./timeline { Timeline }
+import ./timeline { Stay, Timeline }
 
 pub data Usage { viewed: Int, wasted: Int }
+
+// Whether the panel was on screen with its picture, at least in the last millisecond of a stay.
+spec fn was_seen(timeline: Timeline, stays: [Stay], panel: Int) -> Bool {
+  any stay in stays {
+    timeline.layout.shows(panel, stay.top) and timeline.has_picture(panel, stay.to - 1)
+  }
+}
 
 // A picture's bytes are viewed once at most. A download that was cut off, that repeated another, or
 // whose picture was never on screen is wasted.
@@ -9,11 +16,24 @@ pub fn measure(timeline: Timeline) -> Usage {
   claim result.viewed + result.wasted == timeline.downloads.sum(download => download.bytes)
   claim result.viewed >= 0 and result.wasted >= 0
 
+  // All the bytes of a picture that the reader never saw are wasted.
+  claim result.wasted >= timeline.downloads.sum(download => {
+    if was_seen(timeline, timeline.stays, download.panel) { 0 } else { download.bytes }
+  })
+
   var is_uncounted = seen_panels(timeline)
   for panel in timeline.cached { is_uncounted[panel] = false }
 
   var viewed = 0, wasted = 0
-  for download in timeline.downloads {
+  for at, download in timeline.downloads {
+    invariant every panel, is_marked in is_uncounted {
+      not is_marked or was_seen(timeline, timeline.stays, panel)
+    }
+
+    invariant wasted >= timeline.downloads[..at].sum(each => {
+      if was_seen(timeline, timeline.stays, each.panel) { 0 } else { each.bytes }
+    })
+
     if timeline.is_whole(download) and is_uncounted[download.panel] {
       is_uncounted[download.panel] = false
       viewed += download.bytes
@@ -27,11 +47,23 @@ pub fn measure(timeline: Timeline) -> Usage {
 
 // For each panel, whether it was ever on screen with its picture.
 fn seen_panels(timeline: Timeline) -> List<Bool> {
+  claim result.size == timeline.layout.panels.size
+  claim every panel, is_marked in result { is_marked == was_seen(timeline, timeline.stays, panel) }
+
   arrivals = timeline.arrivals()
   var is_seen = List.filled(arrivals.size, false)
-  for stay in timeline.stays {
+  for at, stay in timeline.stays {
+    invariant every panel, is_marked in is_seen {
+      is_marked == was_seen(timeline, timeline.stays[..at], panel)
+    }
+
     visible = timeline.layout.visible(stay.top)
     for panel in visible.first..visible.end {
+      invariant every other, is_marked in is_seen {
+        is_marked
+          == was_seen(timeline, timeline.stays[..if other < panel { at + 1 } else { at }], other)
+      }
+
       if arrivals[panel] < stay.to { is_seen[panel] = true }
     }
   }
