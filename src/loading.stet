@@ -1,4 +1,5 @@
 // The rules for loading ahead. A rule is given only what an app would know as the reader scrolls.
+import ./events { Position }
 import ./layout { Layout }
 import ./timeline { Stay }
 
@@ -25,7 +26,10 @@ pub Rule is Shown {
 
 // The reader has just scrolled to `top`, after the stays in `past`. The app then wants the panels
 // from the top of the screen up to the result, not including it.
-pub fn Rule.reach(self, layout: Layout, past: [Stay], top: Int) -> Size {
+pub fn Rule.reach(self, layout: Layout, past: [Stay], top: Position) -> Size {
+  // Every rule loads what's on screen.
+  claim result >= layout.visible(top).end
+
   bottom = top + layout.screen
   match self {
     :visible => layout.count_above(bottom)
@@ -39,7 +43,8 @@ pub fn Rule.reach(self, layout: Layout, past: [Stay], top: Int) -> Size {
 }
 
 // How far down the reader has come in the last `ms`, or since the start if that's more recent.
-fn recent_distance(past: [Stay], top: Int, ms: Int) -> Int {
+fn recent_distance(past: [Stay], top: Position, ms: Size) -> Int {
   latest = past.last() else return 0
-  top - past[past.partition_point(stay => stay.to <= latest.to - ms)].top
+  then = past[..past.size - 1].partition_point(stay => stay.to <= latest.to - ms)
+  top - past[then].top
 }

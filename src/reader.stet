@@ -12,6 +12,8 @@ pub type Length = Int where it >= 1
 pub data Stop { top: Position, visible: Span, reading_ms: Length, patience_ms: Length? }
 
 pub fn stops(recorded: Timeline) -> List<Stop> {
+  claim result.all(stop => stop.visible == recorded.layout.visible(stop.top))
+
   blank_ms = waiting.by_stay(recorded)
   pace = estimates.pace(recorded)
   screen = recorded.layout.screen

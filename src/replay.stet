@@ -21,22 +21,76 @@ pub fn script_of(recorded: Timeline) -> Script? {
 // wait is also added up along the way, which is much faster than measuring it.
 pub data Outcome { timeline: Timeline, wait_ms: Int }
 
+// Whether the rule asks for this panel when it's told only where the screen was as the download
+// began, and the stays that were over by then.
+spec fn needs_no_foresight(download: Download, stays: [Stay], layout: Layout, rule: Rule) -> Bool {
+  any at, stay in stays {
+    stay.from <= download.start < stay.to
+      and download.panel < rule.reach(layout, stays[..at], stay.top)
+  }
+}
+
+proof fn later_stays_change_nothing(
+  download: Download,
+  past: [Stay],
+  next: Stay,
+  layout: Layout,
+  rule: Rule,
+) {
+  claim if needs_no_foresight(download, past, layout, rule) {
+    needs_no_foresight(download, past + [next], layout, rule)
+  }
+
+  prove every at in 0..past.size { identical((past + [next])[..at], past[..at]) }
+}
+
 pub fn run(script: Script, layout: Layout, rule: Rule) -> Outcome {
   claim is_unbroken(result.timeline.stays)
+  claim if script.stops.all(stop => stop.visible == layout.visible(stop.top)) {
+    every download in result.timeline.downloads {
+      needs_no_foresight(download, result.timeline.stays, layout, rule)
+    }
+  }
 
   var link = Link(script, layout), stays = List<Stay>(), wait_ms = 0
   for stop in script.stops {
+    invariant if script.stops.all(each => each.visible == layout.visible(each.top)) {
+      every download in link.downloads { needs_no_foresight(download, stays, layout, rule) }
+    }
+
     now = stays.last()?.to else 0
     wanted = Span { first: stop.visible.first, end: rule.reach(layout, stays, stop.top) }
     limit = if stop.patience_ms is some(patience) { now + patience } else { Int.max_value() }
 
+    spec earlier = link.downloads
     link.load(layout, stop.visible, now, limit)
     blank_until = min(max(link.ready_time(stop.visible), now), limit)
     leave = min(blank_until + stop.reading_ms, limit)
     link.load(layout, wanted, now, leave)
 
     wait_ms += blank_until - now
+    spec past = stays
     stays.push(Stay { top: stop.top, from: now, to: leave })
+    prove identical(stays[..past.size], past)
+    prove every download in earlier {
+      if needs_no_foresight(download, past, layout, rule) {
+        needs_no_foresight(download, stays, layout, rule)
+      }
+    } by {
+      later_stays_change_nothing(download, past, stays[past.size], layout, rule)
+    }
+
+    prove wanted.end == rule.reach(layout, stays[..past.size], stays[past.size].top)
+    prove every download in link.downloads[earlier.size..] {
+      stays[past.size].from <= download.start < stays[past.size].to
+        and download.panel < max(stop.visible.end, wanted.end)
+    }
+
+    prove if stop.visible == layout.visible(stop.top) {
+      every download in link.downloads[earlier.size..] {
+        needs_no_foresight(download, stays, layout, rule)
+      }
+    }
   }
 
   downloads = link.hang_up(stays.last()?.to else 0)
@@ -51,6 +105,8 @@ type Link {
 }
 
 fn Link.new(script: Script, layout: Layout) -> Link {
+  claim result.downloads.is_empty()
+
   var is_cached = List.filled(layout.panels.size, false)
   for panel in script.cached { is_cached[panel] = true }
 
@@ -70,6 +126,11 @@ fn Link.find_unrequested(self, span: Span) -> Size? {
 
 // Begins as many of the wanted downloads as there's time to begin from `now` until before `until`.
 fn Link.load(edit self, layout: Layout, wanted: Span, now: Size, until: Int) {
+  claim @downloads.starts_with(old @downloads)
+  claim every download in @downloads[old @downloads.size..] {
+    now <= download.start < until and wanted.first <= download.panel < wanted.end
+  }
+
   loop {
     start = max(@downloads.last()?.end else 0, now)
     if start >= until { return }
