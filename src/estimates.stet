@@ -15,7 +15,7 @@ fn rate(amount: Int, ms: Int) -> Rate? {
 
 // The bytes that were downloaded, over the time that the connection was busy.
 pub fn speed(timeline: Timeline) -> Rate? {
-  // A download that began and ended in the same millisecond took one, and not no time at all.
+  // If every download was too quick for the app's clock, together they count as a millisecond.
   busy_ms = max(busy_time(timeline.downloads), 1)
   rate(timeline.downloads.sum(download => download.bytes), busy_ms)
 }

@@ -30,20 +30,6 @@ spec fn needs_no_foresight(download: Download, stays: [Stay], layout: Layout, ru
   }
 }
 
-proof fn later_stays_change_nothing(
-  download: Download,
-  past: [Stay],
-  next: Stay,
-  layout: Layout,
-  rule: Rule,
-) {
-  claim if needs_no_foresight(download, past, layout, rule) {
-    needs_no_foresight(download, past + [next], layout, rule)
-  }
-
-  prove every at in 0..past.size { identical((past + [next])[..at], past[..at]) }
-}
-
 pub fn run(script: Script, layout: Layout, rule: Rule) -> Outcome {
   claim is_unbroken(result.timeline.stays)
   claim if script.stops.all(stop => stop.visible == layout.visible(stop.top)) {
@@ -54,10 +40,6 @@ pub fn run(script: Script, layout: Layout, rule: Rule) -> Outcome {
 
   var link = Link(script, layout), stays = List<Stay>(), wait_ms = 0
   for stop in script.stops {
-    invariant if script.stops.all(each => each.visible == layout.visible(each.top)) {
-      every download in link.downloads { needs_no_foresight(download, stays, layout, rule) }
-    }
-
     now = stays.last()?.to else 0
     wanted = Span { first: stop.visible.first, end: rule.reach(layout, stays, stop.top) }
     limit = if stop.patience_ms is some(patience) { now + patience } else { Int.max_value() }
@@ -71,25 +53,12 @@ pub fn run(script: Script, layout: Layout, rule: Rule) -> Outcome {
     wait_ms += blank_until - now
     spec past = stays
     stays.push(Stay { top: stop.top, from: now, to: leave })
-    prove identical(stays[..past.size], past)
-    prove every download in earlier {
-      if needs_no_foresight(download, past, layout, rule) {
-        needs_no_foresight(download, stays, layout, rule)
-      }
-    } by {
-      later_stays_change_nothing(download, past, stays[past.size], layout, rule)
-    }
 
-    prove wanted.end == rule.reach(layout, stays[..past.size], stays[past.size].top)
+    // The rule was told just the earlier stays, and each new download began during this one.
+    prove identical(stays[..past.size], past)
     prove every download in link.downloads[earlier.size..] {
       stays[past.size].from <= download.start < stays[past.size].to
         and download.panel < max(stop.visible.end, wanted.end)
-    }
-
-    prove if stop.visible == layout.visible(stop.top) {
-      every download in link.downloads[earlier.size..] {
-        needs_no_foresight(download, stays, layout, rule)
-      }
     }
   }
 

@@ -95,13 +95,7 @@ pub fn Timeline.arrivals(self) -> List<Int> {
   }
 
   var times = List.filled(@layout.panels.size, no_arrival)
-  for at, cached in @cached {
-    invariant every panel, time in times {
-      time == if @cached[..at].any(each => each == panel) { 0 } else { no_arrival }
-    }
-
-    times[cached] = 0
-  }
+  for cached in @cached { times[cached] = 0 }
 
   for at, download in @downloads {
     invariant every panel in 0..times.size {

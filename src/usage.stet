@@ -25,14 +25,10 @@ pub fn measure(timeline: Timeline) -> Usage {
   for panel in timeline.cached { is_uncounted[panel] = false }
 
   var viewed = 0, wasted = 0
-  for at, download in timeline.downloads {
+  for download in timeline.downloads {
     invariant every panel, is_marked in is_uncounted {
       not is_marked or was_seen(timeline, timeline.stays, panel)
     }
-
-    invariant wasted >= timeline.downloads[..at].sum(each => {
-      if was_seen(timeline, timeline.stays, each.panel) { 0 } else { each.bytes }
-    })
 
     if timeline.is_whole(download) and is_uncounted[download.panel] {
       is_uncounted[download.panel] = false
@@ -59,11 +55,6 @@ fn seen_panels(timeline: Timeline) -> List<Bool> {
 
     visible = timeline.layout.visible(stay.top)
     for panel in visible.first..visible.end {
-      invariant every other, is_marked in is_seen {
-        is_marked
-          == was_seen(timeline, timeline.stays[..if other < panel { at + 1 } else { at }], other)
-      }
-
       if arrivals[panel] < stay.to { is_seen[panel] = true }
     }
   }

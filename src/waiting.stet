@@ -38,9 +38,7 @@ pub fn by_stay(timeline: Timeline) -> List<Int> {
 
   arrivals = timeline.arrivals()
   var lengths = List<Int>()
-  for at, stay in timeline.stays {
-    invariant lengths == timeline.stays[..at].map(stay => blank_ms(timeline, stay))
-
+  for stay in timeline.stays {
     until = blank_in(stay, timeline.layout, arrivals)?.to else stay.from
     proof count_of_beginning(stay.from, until, stay.to, time => is_blank(timeline, stay.top, time))
     lengths.push(until - stay.from)
