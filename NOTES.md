@@ -13,3 +13,17 @@
 4. Every downloaded byte is counted as either viewed or wasted, and never as both.
 5. What the server has confirmed is never lost, and what a gateway sends twice counts once.
 6. Only a gateway can add data, and only the publisher can read it.
+
+## Other rules
+- The reader is at position 0 until the first scroll, and stays at each position until the next. Of two scrolls in one millisecond, the one that was sent later wins.
+- A blank names the missing panel that arrived last, or the topmost of several that tie.
+- A picture's bytes are viewed once, if it's on screen for a millisecond after it has arrived. Downloads that were cut off, repeated or of a cached panel are wasted. Parts aren't joined, so an app reports a resumed download as one.
+- Speed is all the bytes over the time in which any download was running. So it includes latency and stalls, and is rounded up to a whole byte a second.
+- Pace is the pixels scrolled down over the time spent on finished screens. It leaves out screens that stayed blank, going back, jumps of over a screen, and looks of over 30 seconds.
+- Where a reader left a screen that was still blank, a replay has them read what they next scrolled past, up to one screen, at their pace. They never stay longer than they really did, and with no pace they stay just that long.
+- A replayed app keeps its cached panels, fetches the topmost panel that it wants, and never looks above the screen. It finishes each download, unless the session ends, when the bytes so far are wasted.
+- COMPARE with no rules compares `visible`, `panels:1`, `panels:3`, `screens:5`, `seconds:10` and `all`. Its `recorded` line covers only the replayed sessions, and the median of an even number is the lower one.
+- SHRINK lists only the panels that would save some waiting, the largest saving first, and in the episode's order if they tie.
+- A name is up to 128 bytes with no spaces or control characters, and is compared byte for byte.
+- An episode has up to 1,000 panels, each of up to 1,000,000 pixels and 100,000,000 bytes. A session has up to 100,000 events and 24 hours. COMPARE takes up to 32 rules, a rule's N is from 1 to 1,000, and a percentage is from 1 to 99.
+- The server closes a connection after a failed sign-in, an unknown command, `ERR down`, a line of over 64 KiB (`ERR too_long`), or five idle minutes.
