@@ -293,3 +293,15 @@ test "the publisher is told which panels to shrink" {
     ]
   })
 }
+
+test "a report that races with a session's end counts it once, as open or as closed" {
+  with_server(() => {
+    upload_four_readers()
+    (report, _) = simulate(
+      only: [],
+      () => tasks.all(() => ask("COMPARE tower visible"), () => upload(["CLOSE tower di 0 50"])),
+    )
+    expect report.lines()[1] is "sessions replayed=2 open=1 no_speed=1 no_speed_wait_ms=700"
+      | "sessions replayed=2 open=0 no_speed=2 no_speed_wait_ms=750"
+  })
+}

@@ -14,6 +14,11 @@ test "blanks that overlap count once" {
   expect blanks(recorded) == [Blank { from: 0, to: 5000, panel: 1 }]
 }
 
+test "of panels that arrive together or never, a blank names the topmost" {
+  sent = each("download:2:0:100:100 download:1:0:100:100", "cached:3")
+  expect blanks(session(three_panels, 2000, sent, 100)) == [Blank { from: 0, to: 100, panel: 0 }]
+}
+
 test "a picture that never comes is waited for until the reader scrolls away or leaves" {
   sent = "download:1:0:50:99 cached:2 scroll:100:10 scroll:300:1000 scroll:900:0"
   expect blanks(session(three_panels, 1000, sent, 1000))
