@@ -20,6 +20,14 @@ pub fn tokens_from_env() -> Tokens {
 
 // Checks a connection's first line, which is `AUTH ROLE TOKEN`.
 pub fn Tokens.sign_in(self, socket: net.Conn, line: [u8]) -> Role {
+  // A role is given only for a token from that role's own list.
+  claim if succeeds {
+    any auth_throttle.verify_token_text(_, _, checked) returned verdict {
+      verdict is :valid(_)
+        and identical(checked, if result is :gateway { @gateways } else { @publishers })
+    }
+  }
+
   ["AUTH", role_name, token] = line.utf8_lossy().words().list() else fail Rejection.denied
   role = Role.from_name(role_name) else fail Rejection.denied
   tokens = match role {

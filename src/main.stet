@@ -13,12 +13,27 @@ import ./access { Tokens }
 import ./state { database }
 import ./talk
 
+// Only a gateway can add data, and only the publisher can read it. `serve` reaches the store in no
+// other way, so these cover the commands that are added later too.
+claim before saved_state.Database.change(_, _) inside talk.handle_connection {
+  Tokens.sign_in returned :gateway
+}
+
+claim before saved_state.Database.state(_) inside talk.handle_connection {
+  Tokens.sign_in returned :publisher
+}
+
 data Options is cli.Cli {
   listen: net.Address,  // where gateways and the publisher connect
   data: cli.File?,      // the folder that holds the sessions (data by default)
 }
 
 fn serve(address: net.Address, tokens: Tokens) {
+  claim never uses saved_state.Store except [
+    saved_state.Database.change,
+    saved_state.Database.state,
+  ]
+
   has_listened = listener.serve(
     address.host,
     address.port,

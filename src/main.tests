@@ -79,6 +79,58 @@ test "the publisher can't add data, and a gateway can't read it" {
   })
 }
 
+test "a gateway is refused every query, in the same words whether or not there's an answer" {
+  with_server(() => {
+    questions: List<Text> = [
+      "EPISODES",
+      "EPISODES a",
+      "SESSIONS tower",
+      "SESSIONS tower ann",
+      "SESSION tower ann",
+      "COMPARE tower",
+      "COMPARE tower all",
+      "SHRINK tower all 50",
+    ]
+    for query in questions { expect send("gateway", query) == "ERR denied" }
+
+    upload_four_readers()
+    for query in questions {
+      expect ask(query).starts_with("OK ")
+      expect send("gateway", query) == "ERR denied"
+    }
+  })
+}
+
+test "the publisher is refused every upload, and none of it is saved" {
+  with_server(() => {
+    // If the publisher's line were saved, the gateway's would conflict with it.
+    for (refused, accepted) in [
+      ("EPISODE tower 1:1", "EPISODE tower 2:2"),
+      ("OPEN tower ann 1", "OPEN tower ann 2"),
+      ("EVENTS tower ann 1 scroll:1:1", "EVENTS tower ann 1 scroll:2:2"),
+      ("CLOSE tower ann 1 10", "CLOSE tower ann 1 20"),
+    ] {
+      expect ask(refused) == "ERR denied"
+      upload([accepted])
+    }
+  })
+}
+
+test "a connection can't change its role by signing in again" {
+  with_server(() => {
+    reply = write_bytes("gateway", "AUTH publisher {publisher_token}\nEPISODES\n", 1s)
+    expect reply.bytes() == "ERR unknown\n"
+    expect reply.is_closed()
+  })
+}
+
+test "a connection is closed after five idle minutes" {
+  with_server(() => {
+    expect not write_bytes("gateway", "", 295s).is_closed()
+    expect write_bytes("gateway", "", 10s).is_closed()
+  })
+}
+
 test "a line that isn't a command closes the connection, and the lines after it aren't run" {
   with_server(() => {
     reply = write_bytes("gateway", "HELLO\nEPISODE tower 1:1\n", 1s)

@@ -4,6 +4,7 @@ import net
 import tasks
 import server/listener
 import server/rules
+import server/saved_state
 import ./access { Role, Tokens }
 import ./protocol { Upload }
 import ./queries
@@ -61,6 +62,11 @@ pub fn send_goodbye(socket: net.Conn, reason: listener.EndReason) {
 }
 
 fn respond(role: Role, line: [u8]) -> Text {
+  // A gateway is told nothing but OK or a refusal, and OK only once the store has taken the change.
+  claim if succeeds and role is :gateway {
+    result == "OK" and saved_state.Database.change returned _
+  }
+
   match (role, protocol.parse(line)) {
     (:gateway, :upload(upload)) => {
       save(upload)
