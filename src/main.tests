@@ -326,6 +326,54 @@ test "whatever fails, a confirmed batch is kept, and one that's sent again count
   })
 }
 
+// Sends Ann's whole session, with faults during one of its lines. That line is sent again only if
+// it wasn't confirmed, and what follows depends on it, so a confirmed line that's lost is noticed.
+fn check_faults_during(command: Str) {
+  with_server(() => {
+    lines: List<Text> = [
+      "EPISODE tower 800:1000 600:2000",
+      "OPEN tower ann 700",
+      "EVENTS tower ann 1 {ann_events}",
+      "CLOSE tower ann 1 4000",
+    ]
+    at = lines.find_where(line => line.starts_with(command)) else panic("no such line")
+    for line in lines[..at] { upload([line]) }
+
+    reply = simulate(() => send("gateway", lines[at]))
+    expect reply is "OK" | "ERR down" | ""
+
+    reconnect()
+    if reply != "OK" { upload([lines[at]]) }
+    upload(["EPISODE other 1:1"])  // A write that follows a failed sync mustn't build on its bytes.
+    cut_the_power()
+    for line in lines[at + 1..] { upload([line]) }
+
+    expect ask("SESSION tower ann") == ann_report
+    expect ask("EPISODES") == "OK 2\nother\ntower"
+    expect ask("SESSIONS tower") == "OK 1\nann closed"
+  })
+}
+
+test "whatever fails, a confirmed episode is kept" { check_faults_during("EPISODE") }
+test "whatever fails, a session that was confirmed open is kept" { check_faults_during("OPEN") }
+test "whatever fails, a session that was confirmed closed stays so" { check_faults_during("CLOSE") }
+
+test "on a full disk, an upload is refused and ends its connection, and reports go on" {
+  with_server(() => {
+    upload_four_readers()
+    report = ask("COMPARE tower")
+    scenarios.set_disk_fault(:full)
+    reply = write_bytes("gateway", "EVENTS tower di 1 cached:1\nCLOSE tower di 0 50\n", 10s)
+    expect reply.bytes() == "ERR down\n"
+    expect reply.is_closed()
+    expect ask("COMPARE tower") == report
+
+    scenarios.set_disk_fault(:ok)
+    reconnect()
+    upload(["EVENTS tower di 1 cached:2", "CLOSE tower di 1 50"])
+  })
+}
+
 // ## Replays
 
 // Each panel fills the screen. Ann and Bo take two seconds to read one, and download 1,000 and 500
