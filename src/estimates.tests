@@ -1,4 +1,4 @@
-import ./samples { Sample, session }
+import ./samples { Sample, Tick, session }
 
 fn recorded(sent: Str) -> Timeline { session("5000:1000 5000:3000", 1000, sent, 100_000) }
 
@@ -39,4 +39,10 @@ test "blanks, going back, jumps and breaks aren't reading" {
 
 test "a reader who never scrolled on from a finished screen has no pace" {
   expect pace(recorded(each("cached:1", "scroll:1000:500 scroll:2000:900"))) is none
+}
+
+test "speed and pace match a look at every tick" (sample: Sample, tick: Tick) {
+  timeline = sample.recorded(tick.ms)
+  expect speed(timeline).map(known => Int(known)) == sample.speed(tick.ms)
+  expect pace(timeline).map(known => Int(known)) == sample.pace(tick.ms)
 }

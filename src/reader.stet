@@ -2,7 +2,7 @@
 import ./estimates { Rate }
 import ./events { Position }
 import ./layout { Span }
-import ./timeline { Timeline }
+import ./timeline { Stay, Timeline }
 import ./waiting
 
 pub type Length = Int where it >= 1
@@ -11,8 +11,25 @@ pub type Length = Int where it >= 1
 // while it was still blank, they have `patience_ms`, and never stay for longer than that.
 pub data Stop { top: Position, visible: Span, reading_ms: Length, patience_ms: Length? }
 
+spec fn is_stop_for(stop: Stop, stay: Stay, recorded: Timeline) -> Bool {
+  stay_ms = stay.to - stay.from
+  clear_ms = stay_ms - waiting.blank_ms(recorded, stay)
+  stop.top == stay.top
+    and stop.reading_ms <= stay_ms
+    and if clear_ms > 0 {
+      stop.reading_ms == clear_ms and stop.patience_ms is none
+    } else {
+      stop.patience_ms is some(patience) and patience == stay_ms
+    }
+}
+
 pub fn stops(recorded: Timeline) -> List<Stop> {
   claim result.all(stop => stop.visible == recorded.layout.visible(stop.top))
+
+  // The reader visits the same positions, and never reads for longer than they really stayed. If
+  // they saw the finished screen, they read it for just as long again.
+  claim result.size == recorded.stays.size
+  claim every at, stay in recorded.stays { is_stop_for(result[at], stay, recorded) }
 
   blank_ms = waiting.by_stay(recorded)
   pace = estimates.pace(recorded)

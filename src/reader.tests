@@ -1,4 +1,4 @@
-import ./samples { Sample, session }
+import ./samples { Sample, Tick, Visit, session }
 
 // Each stop's reading time and patience. Panel 2 never arrives.
 fn times(sent: Str, end: Int) -> List<(Int, Int?)> {
@@ -14,6 +14,13 @@ test "a reader who left a blank screen would have read it at their natural pace"
   // The pace is 500 pixels a second. They go on by 100 pixels, jump, and leave.
   sent = "cached:1 scroll:2000:1000 scroll:4000:2000 scroll:9000:2100 scroll:15000:7000"
   expect times(sent, 22_000)[2..] == [(200, some(5000)), (2000, some(6000)), (2000, some(7000))]
+}
+
+test "going back from a blank screen counts by its distance, as going on does" {
+  // The pace is 500 pixels a second. They go back by 300 pixels, and then by over a screen.
+  sent = "cached:1 scroll:2000:1000 scroll:4000:2000 scroll:4001:7000"
+  expect times("{sent} scroll:9000:6700 scroll:15000:3000", 15_001)[3..5]
+    == [(600, some(4999)), (2000, some(6000))]
 }
 
 test "a reader who flicked past a blank screen is no slower for it" {
@@ -32,4 +39,14 @@ test "there's a stop for each stay, and none is read for longer than it lasted" 
   for at, stay in recorded.stays {
     expect found[at].top == stay.top and found[at].reading_ms <= stay.to - stay.from
   }
+}
+
+test "the stops match a look at every tick" (sample: Sample, tick: Tick) {
+  found = stops(sample.recorded(tick.ms)).map(stop => Visit {
+    top: stop.top,
+    reading_ms: stop.reading_ms,
+    patience_ms: stop.patience_ms.map(ms => Int(ms)),
+  })
+
+  expect found == sample.visits(tick.ms)
 }

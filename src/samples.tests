@@ -1,4 +1,4 @@
-// Sessions for the other tests, and a slow model of them that looks at one millisecond at a time.
+// Sessions for the other tests, and a slow model of them that looks at one tick at a time.
 import ./episode { Episode, Panel }
 import ./events { Attempt, Event, Scroll }
 import ./layout { Layout }
@@ -29,11 +29,20 @@ pub fn Sample.end(self) -> Int { 20 + @extra }
 
 pub fn Sample.bytes(self, panel: Int) -> Int { @panels[panel].1 }
 
-pub fn Sample.events(self) -> List<Event> {
+// A sample's times are in ticks. With longer ones, it reaches the rules that are about seconds.
+pub table Tick | ms: Int {
+  instant      | 1
+  brief        | 250
+  long         | 2000
+}
+
+pub fn Sample.events(self, tick_ms: Int = 1) -> List<Event> {
   @steps.map(step => match step {
-    :scroll(at, top) => Event.scroll(Scroll { at, top })
-    :finish(number, start, length) => @attempt(number - 1, start, length, 0)
-    :cut_off(number, start, length, lacking) => @attempt(number - 1, start, length, lacking)
+    :scroll(at, top) => Event.scroll(Scroll { at: at * tick_ms, top })
+    :finish(number, start, length) => @attempt(number - 1, start * tick_ms, length * tick_ms, 0)
+    :cut_off(number, start, length, lacking) => {
+      @attempt(number - 1, start * tick_ms, length * tick_ms, lacking)
+    }
     :cache(number) => Event.cached(number - 1)
   })
 }
@@ -42,9 +51,9 @@ fn Sample.attempt(self, panel: Int, start: Int, length: Int, lacking: Int) -> Ev
   :download(Attempt { panel, start, end: start + length, bytes: max(@bytes(panel) - lacking, 0) })
 }
 
-pub fn Sample.recorded(self) -> Timeline {
+pub fn Sample.recorded(self, tick_ms: Int = 1) -> Timeline {
   panels = @panels.map(((height, bytes)) => Panel { height, bytes })
-  timeline.from_events(Layout(Episode { panels }, @screen), @events(), @end())
+  timeline.from_events(Layout(Episode { panels }, @screen), @events(tick_ms), @end() * tick_ms)
 }
 
 // ## The model
@@ -76,5 +85,68 @@ pub fn Sample.has_picture(self, panel: Int, time: Int) -> Bool {
     :finish(number, start, length) => number == panel + 1 and start + length <= time
     :cache(number) => number == panel + 1
     :scroll(_, _) | :cut_off(_, _, _, _) => false
+  })
+}
+
+// A run of ticks at one position. `clear_ms` is the part of it in which nothing was missing.
+pub data Look { top: Int, ms: Int = 0, clear_ms: Int = 0 }
+
+pub fn Sample.looks(self, tick_ms: Int) -> List<Look> {
+  var looks = List<Look>()
+  for time in 0..@end() {
+    top = @top_at(time)
+    if looks.last()?.top != top { looks.push(Look { top }) }
+    edit look = looks[looks.size - 1]
+    look.ms += tick_ms
+    if [0, 1, 2, 3, 4].all(panel => @has_picture(panel, time) or not @shows(panel, time)) {
+      look.clear_ms += tick_ms
+    }
+  }
+
+  looks
+}
+
+fn divide_up(amount: Int, divisor: Int) -> Int { (amount + divisor - 1) / divisor }
+
+pub fn Sample.pace(self, tick_ms: Int) -> Int? {
+  looks = @looks(tick_ms)
+  var pixels = 0, ms = 0
+  for at in 1..looks.size {
+    look = looks[at - 1]
+    if looks[at].top <= look.top or looks[at].top > look.top + @screen { continue }
+    if look.clear_ms == 0 or look.clear_ms > 30_000 { continue }
+    pixels += looks[at].top - look.top
+    ms += look.clear_ms
+  }
+
+  if ms == 0 { none } else { divide_up(pixels * 1000, ms) }
+}
+
+pub fn Sample.speed(self, tick_ms: Int) -> Int? {
+  attempts = @events().filter_map(event => if event is :download(sent) { some(sent) } else { none })
+  bytes = attempts.sum(sent => sent.bytes)
+  ticks = List.filled_by(40, time => time)
+  busy_ms = tick_ms * ticks.count(time => attempts.any(sent => sent.start <= time < sent.end))
+  if bytes == 0 { none } else { divide_up(bytes * 1000, max(busy_ms, 1)) }
+}
+
+// What a replayed reader does at one position, as NOTES.md describes it.
+pub data Visit { top: Int, reading_ms: Int, patience_ms: Int? }
+
+pub fn Sample.visits(self, tick_ms: Int) -> List<Visit> {
+  looks = @looks(tick_ms)
+  pace = @pace(tick_ms)
+  List.filled_by(looks.size, at => {
+    Look { top, ms, clear_ms } = looks[at]
+    if clear_ms > 0 {
+      return Visit { top, reading_ms: clear_ms, patience_ms: none }
+    }
+
+    // These are the screen's rows that the next look doesn't show.
+    next = looks.get(at + 1)?.top
+    rows = List.filled_by(@screen, row => top + row)
+    passed = rows.count(row => not (next is some(then) and then <= row < then + @screen))
+    needed_ms = if pace is some(known) { divide_up(passed * 1000, known) } else { ms }
+    Visit { top, reading_ms: min(needed_ms, ms), patience_ms: ms }
   })
 }

@@ -12,7 +12,7 @@ spec fn is_blank(timeline: Timeline, top: Int, time: Int) -> Bool {
   }
 }
 
-spec fn blank_ms(timeline: Timeline, stay: Stay) -> Int {
+pub spec fn blank_ms(timeline: Timeline, stay: Stay) -> Int {
   range_list(stay.from, stay.to).count(time => is_blank(timeline, stay.top, time))
 }
 
