@@ -1,7 +1,7 @@
 // The rules for loading ahead. A rule is given only what an app would know as the reader scrolls.
 import ./events { Position }
 import ./layout { Layout }
-import ./timeline { Stay }
+import ./timeline { Stay, is_unbroken }
 
 pub type Amount = Int where 1 <= it <= 1_000
 
@@ -24,11 +24,37 @@ pub Rule is Shown {
   }
 }
 
+// README.md's table of rules, for a panel that isn't above the screen.
+spec fn Rule.covers(self, layout: Layout, past: [Stay], top: Int, panel: Int) -> Bool {
+  require 0 <= panel < layout.panels.size
+
+  bottom = top + layout.screen
+  match self {
+    :visible => layout.edges[panel] < bottom
+    :panels(count) => panel < count or layout.edges[panel - count] < bottom
+    :screens(count) => layout.edges[panel] < bottom + count * layout.screen
+    :seconds(count) => {
+      layout.edges[panel] < bottom + max(distance_in(past, top, count * 1000), layout.screen)
+    }
+    :all => true
+  }
+}
+
+spec fn distance_in(past: [Stay], top: Int, ms: Int) -> Int {
+  then = max((past.last()?.to else 0) - ms, 0)
+  if past.first_where(stay => then < stay.to) is some(stay) { top - stay.top } else { 0 }
+}
+
 // The reader has just scrolled to `top`, after the stays in `past`. The app then wants the panels
 // from the top of the screen up to the result, not including it.
 pub fn Rule.reach(self, layout: Layout, past: [Stay], top: Position) -> Size {
   // Every rule loads what's on screen.
   claim result >= layout.visible(top).end
+
+  claim result <= layout.panels.size
+  claim if is_unbroken(past) {
+    every panel in 0..layout.panels.size { (panel < result) == @covers(layout, past, top, panel) }
+  }
 
   bottom = top + layout.screen
   match self {
@@ -44,6 +70,8 @@ pub fn Rule.reach(self, layout: Layout, past: [Stay], top: Position) -> Size {
 
 // How far down the reader has come in the last `ms`, or since the start if that's more recent.
 fn recent_distance(past: [Stay], top: Position, ms: Size) -> Int {
+  claim if is_unbroken(past) and ms > 0 { result == distance_in(past, top, ms) }
+
   latest = past.last() else return 0
   then = past[..past.size - 1].partition_point(stay => stay.to <= latest.to - ms)
   top - past[then].top
