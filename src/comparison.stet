@@ -12,6 +12,8 @@ pub data Cost { wait_ms: Int, used: Usage }
 pub data Costs { recorded: Cost, by_rule: List<Cost> }
 
 pub fn costs(recorded: Timeline, script: Script, rules: [Rule]) -> Costs {
+  proved require script.fits(recorded.layout)
+
   by_rule = rules.map(rule => cost(replay.run(script, recorded.layout, rule).timeline))
   Costs { recorded: cost(recorded), by_rule }
 }

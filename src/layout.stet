@@ -18,7 +18,16 @@ pub spec fn Layout.shows(self, panel: Int, top: Int) -> Bool {
 // The panels from `first` up to `end`, not including `end`.
 pub data Span { first: Size, end: Size }
 
+pub spec fn Layout.shows_just(self, span: Span, top: Int) -> Bool {
+  span.first <= span.end <= @panels.size and every panel in 0..@panels.size {
+    (panel < span.first) == (@edges[panel + 1] <= top)
+      and (panel < span.end) == (@edges[panel] < top + @screen)
+  }
+}
+
 pub fn Layout.new(episode: Episode, screen: Height) -> Layout {
+  claim result.panels == episode.panels and result.screen == screen
+
   var edges: List<Int> = [0]
   for at, panel in episode.panels { edges.push(edges[at] + panel.height) }
 
@@ -27,6 +36,9 @@ pub fn Layout.new(episode: Episode, screen: Height) -> Layout {
 
 // The same layout, with another file size for one panel.
 pub fn Layout.with_size(take self, panel: Size, bytes: FileSize) -> Layout {
+  claim result.edges == old @edges and result.screen == old @screen
+  claim result.panels == (old @panels).with_item_at(panel, Panel { ..(old @panels)[panel], bytes })
+
   @panels[panel].bytes = bytes
   self
 }
@@ -42,6 +54,7 @@ pub fn Layout.count_above(self, position: Int) -> Size {
 pub fn Layout.visible(self, top: Int) -> Span {
   claim result.first <= result.end <= @panels.size
   claim every panel: Int { (result.first <= panel < result.end) == @shows(panel, top) }
+  claim @shows_just(result, top)
 
   Span { first: @edges[1..].partition_point(edge => edge <= top), end: @count_above(top + @screen) }
 }

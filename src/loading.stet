@@ -25,7 +25,7 @@ pub Rule is Shown {
 }
 
 // README.md's table of rules, for a panel that isn't above the screen.
-spec fn Rule.covers(self, layout: Layout, past: [Stay], top: Int, panel: Int) -> Bool {
+pub spec fn Rule.covers(self, layout: Layout, past: [Stay], top: Int, panel: Int) -> Bool {
   require 0 <= panel < layout.panels.size
 
   bottom = top + layout.screen

@@ -25,6 +25,7 @@ spec fn is_stop_for(stop: Stop, stay: Stay, recorded: Timeline) -> Bool {
 
 pub fn stops(recorded: Timeline) -> List<Stop> {
   claim result.all(stop => stop.visible == recorded.layout.visible(stop.top))
+  claim every stop in result { recorded.layout.shows_just(stop.visible, stop.top) }
 
   // The reader visits the same positions, and never reads for longer than they really stayed. If
   // they saw the finished screen, they read it for just as long again.

@@ -11,8 +11,15 @@ import ./timeline { Download, Stay, Timeline, is_unbroken }
 // What stays the same whichever rule is tried. A rule never gets to see this.
 pub data Script { stops: List<Stop>, cached: List<PanelIndex>, speed: Rate }
 
+// Each stop keeps the panels that its screen shows, so a script is only right for some layouts.
+pub spec fn Script.fits(self, layout: Layout) -> Bool {
+  every stop in @stops { layout.shows_just(stop.visible, stop.top) }
+}
+
 // Returns none if the session downloaded nothing, since its speed is then unknown.
 pub fn script_of(recorded: Timeline) -> Script? {
+  claim if result is some(script) { script.fits(recorded.layout) }
+
   speed = try estimates.speed(recorded)
   Script { stops: reader.stops(recorded), cached: Set.of(recorded.cached).keys(), speed }
 }
@@ -24,22 +31,25 @@ pub data Outcome { timeline: Timeline, wait_ms: Int }
 // Whether the rule asks for this panel when it's told only where the screen was as the download
 // began, and the stays that were over by then.
 spec fn needs_no_foresight(download: Download, stays: [Stay], layout: Layout, rule: Rule) -> Bool {
-  any at, stay in stays {
+  download.panel < layout.panels.size and any at, stay in stays {
     stay.from <= download.start < stay.to
-      and download.panel < rule.reach(layout, stays[..at], stay.top)
+      and layout.edges[download.panel + 1] > stay.top
+      and rule.covers(layout, stays[..at], stay.top, download.panel)
   }
 }
 
 pub fn run(script: Script, layout: Layout, rule: Rule) -> Outcome {
+  proved require script.fits(layout)
   claim is_unbroken(result.timeline.stays)
-  claim if script.stops.all(stop => stop.visible == layout.visible(stop.top)) {
-    every download in result.timeline.downloads {
-      needs_no_foresight(download, result.timeline.stays, layout, rule)
-    }
+  claim every download in result.timeline.downloads {
+    needs_no_foresight(download, result.timeline.stays, layout, rule)
   }
 
   var link = Link(script, layout), stays = List<Stay>(), wait_ms = 0
   for stop in script.stops {
+    invariant is_unbroken(stays)
+    invariant every download in link.downloads { needs_no_foresight(download, stays, layout, rule) }
+
     now = stays.last()?.to else 0
     wanted = Span { first: stop.visible.first, end: rule.reach(layout, stays, stop.top) }
     limit = if stop.patience_ms is some(patience) { now + patience } else { Int.max_value() }
@@ -47,6 +57,7 @@ pub fn run(script: Script, layout: Layout, rule: Rule) -> Outcome {
     spec earlier = link.downloads
     link.load(layout, stop.visible, now, limit)
     blank_until = min(max(link.ready_time(stop.visible), now), limit)
+    prove every download in link.downloads[earlier.size..] { download.start < blank_until }
     leave = min(blank_until + stop.reading_ms, limit)
     link.load(layout, wanted, now, leave)
 
@@ -55,11 +66,11 @@ pub fn run(script: Script, layout: Layout, rule: Rule) -> Outcome {
     stays.push(Stay { top: stop.top, from: now, to: leave })
 
     // The rule was told just the earlier stays, and each new download began during this one.
-    prove identical(stays[..past.size], past)
     prove every download in link.downloads[earlier.size..] {
-      stays[past.size].from <= download.start < stays[past.size].to
-        and download.panel < max(stop.visible.end, wanted.end)
+      now <= download.start < leave and wanted.first <= download.panel < wanted.end
     }
+
+    proof one_more_stay(earlier, link.downloads, past, stays[past.size], layout, rule)
   }
 
   downloads = link.hang_up(stays.last()?.to else 0)
@@ -87,6 +98,8 @@ fn Link.new(script: Script, layout: Layout) -> Link {
   Link { speed: script.speed, unrequested }
 }
 
+spec fn Link.free_at(self) -> Int { @downloads.last()?.end else 0 }
+
 // Finds the topmost of these panels in `unrequested`.
 fn Link.find_unrequested(self, span: Span) -> Size? {
   at = @unrequested.partition_point(panel => panel < span.first)
@@ -98,6 +111,10 @@ fn Link.load(edit self, layout: Layout, wanted: Span, now: Size, until: Int) {
   claim @downloads.starts_with(old @downloads)
   claim every download in @downloads[old @downloads.size..] {
     now <= download.start < until and wanted.first <= download.panel < wanted.end
+  }
+
+  claim every download in @downloads[old @downloads.size..] {
+    download.start < download.end <= @free_at()
   }
 
   loop {
@@ -126,4 +143,27 @@ fn Link.hang_up(take self, now: Size) -> List<Download> {
   }
 
   downloads
+}
+
+proof fn one_more_stay(
+  earlier: [Download],
+  downloads: [Download],
+  past: [Stay],
+  stay: Stay,
+  layout: Layout,
+  rule: Rule,
+) {
+  require downloads.starts_with(earlier)
+  require every download in earlier { needs_no_foresight(download, past, layout, rule) }
+  require every download in downloads[earlier.size..] {
+    stay.from <= download.start < stay.to
+      and download.panel < layout.panels.size
+      and layout.edges[download.panel + 1] > stay.top
+      and rule.covers(layout, past, stay.top, download.panel)
+  }
+
+  claim every download in downloads { needs_no_foresight(download, past + [stay], layout, rule) }
+
+  prove every at in 0..=past.size { identical((past + [stay])[..at], past[..at]) }
+  prove identical((past + [stay])[..past.size], past) and (past + [stay])[past.size] == stay
 }

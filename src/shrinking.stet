@@ -15,6 +15,8 @@ fn shrunk_size(bytes: FileSize, percent: Percent) -> FileSize { (bytes * percent
 pub data Savings { wait_ms: Int, by_panel: List<Int> }
 
 pub fn savings(script: Script, layout: Layout, rule: Rule, percent: Percent) -> Savings {
+  proved require script.fits(layout)
+
   baseline = replay.run(script, layout, rule)
   var by_panel = List.filled(layout.panels.size, 0)
 
