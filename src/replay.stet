@@ -1,12 +1,15 @@
 // Plays a session again under a loading rule. The app fetches one picture at a time at the
 // session's speed, always the topmost one that its rule wants, and finishes each one that it
 // begins.
+part proofs/replay
+
 import ./estimates { Rate }
 import ./events { PanelIndex }
 import ./layout { Layout, Span }
 import ./loading { Rule }
 import ./reader { Stop }
 import ./timeline { Download, Stay, Timeline, is_unbroken }
+import ./waiting
 
 // What stays the same whichever rule is tried. A rule never gets to see this.
 pub data Script { stops: List<Stop>, cached: List<PanelIndex>, speed: Rate }
@@ -38,6 +41,17 @@ spec fn needs_no_foresight(download: Download, stays: [Stay], layout: Layout, ru
   }
 }
 
+spec fn lists(panels: [PanelIndex], panel: Int) -> Bool { panels.any(each => each == panel) }
+
+// Each download is over before the next begins, and is of a panel that the app hasn't had.
+spec fn fetches_singly(downloads: [Download], cached: [PanelIndex]) -> Bool {
+  every at, download in downloads {
+    not lists(cached, download.panel) and every before in 0..at {
+      downloads[before].end <= download.start and downloads[before].panel != download.panel
+    }
+  }
+}
+
 pub fn run(script: Script, layout: Layout, rule: Rule) -> Outcome {
   proved require script.fits(layout)
   claim is_unbroken(result.timeline.stays)
@@ -45,10 +59,18 @@ pub fn run(script: Script, layout: Layout, rule: Rule) -> Outcome {
     needs_no_foresight(download, result.timeline.stays, layout, rule)
   }
 
+  // The running total is just what measuring the replay would give.
+  claim result.wait_ms == waiting.all_blank_ms(result.timeline)
+  claim identical(result.timeline.layout, layout) and result.timeline.cached == script.cached
+  claim fetches_singly(result.timeline.downloads, script.cached)
+
   var link = Link(script, layout), stays = List<Stay>(), wait_ms = 0
   for stop in script.stops {
     invariant is_unbroken(stays)
     invariant every download in link.downloads { needs_no_foresight(download, stays, layout, rule) }
+    invariant link.is_sound(layout, script.cached)
+    invariant every download in link.downloads { download.start < (stays.last()?.to else 0) }
+    invariant wait_ms == waited(stays, link.downloads, script.cached, layout)
 
     now = stays.last()?.to else 0
     wanted = Span { first: stop.visible.first, end: rule.reach(layout, stays, stop.top) }
@@ -56,6 +78,7 @@ pub fn run(script: Script, layout: Layout, rule: Rule) -> Outcome {
 
     spec earlier = link.downloads
     link.load(layout, stop.visible, now, limit)
+    spec shown = link
     blank_until = min(max(link.ready_time(stop.visible), now), limit)
     prove every download in link.downloads[earlier.size..] { download.start < blank_until }
     leave = min(blank_until + stop.reading_ms, limit)
@@ -71,10 +94,25 @@ pub fn run(script: Script, layout: Layout, rule: Rule) -> Outcome {
     }
 
     proof one_more_stay(earlier, link.downloads, past, stays[past.size], layout, rule)
+
+    proof blank_while_loading(earlier, shown, script.cached, layout, stop, now, limit, blank_until)
+    proof one_more_wait(
+      earlier,
+      shown.downloads,
+      link.downloads,
+      script.cached,
+      layout,
+      past,
+      stays[past.size],
+      blank_until,
+    )
   }
 
+  spec begun = link.downloads
   downloads = link.hang_up(stays.last()?.to else 0)
-  Outcome { timeline: Timeline { layout, stays, downloads, cached: script.cached }, wait_ms }
+  replayed = Timeline { layout, stays, downloads, cached: script.cached }
+  proof measured_alike(replayed, begun)
+  Outcome { timeline: replayed, wait_ms }
 }
 
 // The app's connection. Its last download may still be under way.
@@ -85,13 +123,20 @@ type Link {
 }
 
 fn Link.new(script: Script, layout: Layout) -> Link {
-  claim result.downloads.is_empty()
+  claim result.downloads.is_empty() and result.is_sound(layout, script.cached)
 
   var is_cached = List.filled(layout.panels.size, false)
-  for panel in script.cached { is_cached[panel] = true }
+  for at, panel in script.cached {
+    invariant every each, is_marked in is_cached { is_marked == lists(script.cached[..at], each) }
+
+    is_cached[panel] = true
+  }
 
   var unrequested = List<PanelIndex>()
   for panel in 0..layout.panels.size {
+    invariant is_rising(unrequested) and every each in unrequested { each < panel }
+    invariant every each in 0..panel { lists(unrequested, each) == not lists(script.cached, each) }
+
     if not is_cached[panel] { unrequested.push(panel) }
   }
 
@@ -102,6 +147,12 @@ spec fn Link.free_at(self) -> Int { @downloads.last()?.end else 0 }
 
 // Finds the topmost of these panels in `unrequested`.
 fn Link.find_unrequested(self, span: Span) -> Size? {
+  claim if result is some(at) {
+    at < @unrequested.size and span.first <= @unrequested[at] < span.end
+  }
+
+  claim if is_rising(@unrequested) { (result is none) == @has_requested(span) }
+
   at = @unrequested.partition_point(panel => panel < span.first)
   if @unrequested.get(at) is some(panel) and panel < span.end { at } else { none }
 }
@@ -117,7 +168,21 @@ fn Link.load(edit self, layout: Layout, wanted: Span, now: Size, until: Int) {
     download.start < download.end <= @free_at()
   }
 
+  claim every download in @downloads[old @downloads.size..] {
+    download.start >= (old self).free_at()
+  }
+
+  claim if is_rising(old @unrequested) { max(@free_at(), now) >= until or @has_requested(wanted) }
+  claim every cached: List<PanelIndex> {
+    if (old self).is_sound(layout, cached) { @is_sound(layout, cached) }
+  }
+
   loop {
+    invariant if is_rising(old @unrequested) { is_rising(@unrequested) }
+    invariant every cached: List<PanelIndex> {
+      if (old self).is_sound(layout, cached) { @is_sound(layout, cached) }
+    }
+
     start = max(@downloads.last()?.end else 0, now)
     if start >= until { return }
     panel = @unrequested.remove(@find_unrequested(wanted) else return)
@@ -136,6 +201,8 @@ fn Link.ready_time(self, span: Span) -> Int {
 // When the reader leaves, a download that's under way is cut off, with the bytes that it has so
 // far.
 fn Link.hang_up(take self, now: Size) -> List<Download> {
+  claim is_cut_at(now, result, old @downloads)
+
   var downloads = take @downloads
   if downloads.last() is some(last) and last.end > now {
     bytes = (now - last.start) * @speed / 1000
@@ -143,27 +210,4 @@ fn Link.hang_up(take self, now: Size) -> List<Download> {
   }
 
   downloads
-}
-
-proof fn one_more_stay(
-  earlier: [Download],
-  downloads: [Download],
-  past: [Stay],
-  stay: Stay,
-  layout: Layout,
-  rule: Rule,
-) {
-  require downloads.starts_with(earlier)
-  require every download in earlier { needs_no_foresight(download, past, layout, rule) }
-  require every download in downloads[earlier.size..] {
-    stay.from <= download.start < stay.to
-      and download.panel < layout.panels.size
-      and layout.edges[download.panel + 1] > stay.top
-      and rule.covers(layout, past, stay.top, download.panel)
-  }
-
-  claim every download in downloads { needs_no_foresight(download, past + [stay], layout, rule) }
-
-  prove every at in 0..=past.size { identical((past + [stay])[..at], past[..at]) }
-  prove identical((past + [stay])[..past.size], past) and (past + [stay])[past.size] == stay
 }

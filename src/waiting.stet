@@ -6,7 +6,7 @@ import ./timeline { Stay, Timeline, is_unbroken }
 pub data Blank { from: Size, to: Size, panel: Size }
 
 // Whether any panel on the screen lacks its picture, however many do.
-spec fn is_blank(timeline: Timeline, top: Int, time: Int) -> Bool {
+pub spec fn is_blank(timeline: Timeline, top: Int, time: Int) -> Bool {
   any panel in 0..timeline.layout.panels.size {
     timeline.layout.shows(panel, top) and not timeline.has_picture(panel, time)
   }
@@ -14,6 +14,11 @@ spec fn is_blank(timeline: Timeline, top: Int, time: Int) -> Bool {
 
 pub spec fn blank_ms(timeline: Timeline, stay: Stay) -> Int {
   range_list(stay.from, stay.to).count(time => is_blank(timeline, stay.top, time))
+}
+
+// The milliseconds in which a panel on screen lacked its picture, each counted once.
+pub spec fn all_blank_ms(timeline: Timeline) -> Int {
+  timeline.stays.sum(stay => blank_ms(timeline, stay))
 }
 
 // A picture never goes away again, so the blank part of a stay is always its beginning.
@@ -47,7 +52,7 @@ pub fn by_stay(timeline: Timeline) -> List<Int> {
   lengths
 }
 
-proof fn count_of_beginning(from: Int, until: Int, to: Int, holds: fn(Int) -> Bool) {
+pub proof fn count_of_beginning(from: Int, until: Int, to: Int, holds: fn(Int) -> Bool) {
   require from <= until <= to
   require every time in from..to { holds(time) == (time < until) }
   claim range_list(from, to).count(holds) == until - from
@@ -58,7 +63,7 @@ proof fn count_of_beginning(from: Int, until: Int, to: Int, holds: fn(Int) -> Bo
 
 pub fn total_ms(timeline: Timeline) -> Int {
   // A millisecond counts exactly when a panel on screen lacks its picture, and then counts once.
-  claim result == timeline.stays.sum(stay => blank_ms(timeline, stay))
+  claim result == all_blank_ms(timeline)
 
   // Nobody waits for longer than their session lasts.
   claim if is_unbroken(timeline.stays) { 0 <= result <= timeline.duration() }
