@@ -5,11 +5,26 @@ import ./episode { Episode, FileSize, Panel }
 import ./layout { Layout }
 import ./loading { Rule }
 import ./replay { Script }
+import ./waiting
 
 // How much of its file a shrunk panel keeps.
 pub type Percent = Int where 1 <= it <= 99
 
-fn shrunk_size(bytes: FileSize, percent: Percent) -> FileSize { (bytes * percent).ceil_div(100) }
+fn shrunk_size(bytes: FileSize, percent: Percent) -> FileSize {
+  claim 100 * (result - 1) < bytes * percent <= 100 * result
+
+  (bytes * percent).ceil_div(100)
+}
+
+fn with_shrunk(layout: Layout, panel: Size, percent: Percent) -> Layout {
+  claim result.edges == layout.edges and result.screen == layout.screen
+  claim result.panels.size == layout.panels.size
+  claim every at, was in layout.panels {
+    result.panels[at].bytes == if at == panel { shrunk_size(was.bytes, percent) } else { was.bytes }
+  }
+
+  (copy layout).with_size(panel, shrunk_size(layout.panels[panel].bytes, percent))
+}
 
 // One session's waiting under a rule, and how much less there'd be with each panel shrunk alone.
 pub data Savings { wait_ms: Int, by_panel: List<Int> }
@@ -17,13 +32,34 @@ pub data Savings { wait_ms: Int, by_panel: List<Int> }
 pub fn savings(script: Script, layout: Layout, rule: Rule, percent: Percent) -> Savings {
   proved require script.fits(layout)
 
+  // Each number is by the same measure as a recorded session's waiting.
+  claim result.wait_ms == waiting.all_blank_ms(replay.run(script, layout, rule).timeline)
+  claim result.by_panel.size == layout.panels.size
+  claim every panel, saved_ms in result.by_panel {
+    if replay.run(script, layout, rule).timeline.downloads
+        .any(download => download.panel == panel) {
+      trial = replay.run(script, with_shrunk(layout, panel, percent), rule)
+      saved_ms == result.wait_ms - waiting.all_blank_ms(trial.timeline)
+    } else {
+      saved_ms == 0
+    }
+  }
+
   baseline = replay.run(script, layout, rule)
   var by_panel = List.filled(layout.panels.size, 0)
 
   // The size of a panel that was never requested makes no difference.
-  for download in baseline.timeline.downloads {
-    bytes = shrunk_size(layout.panels[download.panel].bytes, percent)
-    trial = replay.run(script, (copy layout).with_size(download.panel, bytes), rule)
+  for at, download in baseline.timeline.downloads {
+    invariant every panel, saved_ms in by_panel {
+      if baseline.timeline.downloads[..at].any(each => each.panel == panel) {
+        again = replay.run(script, with_shrunk(layout, panel, percent), rule)
+        saved_ms == baseline.wait_ms - waiting.all_blank_ms(again.timeline)
+      } else {
+        saved_ms == 0
+      }
+    }
+
+    trial = replay.run(script, with_shrunk(layout, download.panel, percent), rule)
     by_panel[download.panel] = baseline.wait_ms - trial.wait_ms
   }
 

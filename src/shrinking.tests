@@ -1,5 +1,5 @@
 import ./reader
-import ./samples { Sample, session }
+import ./samples { Sample, Tick, session }
 import ./waiting
 
 expect shrunk_size(1001, 50) == 501 and shrunk_size(1, 1) == 1
@@ -15,9 +15,10 @@ test "a panel that the reader skips is worth shrinking if it holds up the next o
 }
 
 test "each saving is what a smaller file would really have saved" (sample: Sample) {
-  rule = each(Rule.visible, Rule.panels(1), Rule.all)
-  recorded = sample.recorded()
-  script = Script { stops: reader.stops(recorded), cached: recorded.cached, speed: 300 }
+  rule = each(Rule.visible, Rule.panels(1), Rule.screens(1), Rule.seconds(1), Rule.all)
+  (tick, speed) = each((Tick.instant, 300), (Tick.brief, 3))
+  recorded = sample.recorded(tick.ms)
+  script = Script { stops: reader.stops(recorded), cached: recorded.cached, speed }
   found = savings(script, recorded.layout, rule, 50)
   for panel in 0..5 {
     var panels = recorded.layout.panels
