@@ -10,6 +10,13 @@ spec fn was_seen(timeline: Timeline, stays: [Stay], panel: Int) -> Bool {
   }
 }
 
+// A panel's whole size if the reader saw it, and it had to be downloaded for that.
+spec fn viewed_of(timeline: Timeline, panel: Int) -> Int {
+  size = timeline.layout.panels.get(panel)?.bytes else 0
+  is_cached = timeline.cached.any(each => each == panel)
+  if was_seen(timeline, timeline.stays, panel) and not is_cached { size } else { 0 }
+}
+
 // A picture's bytes are viewed once at most. A download that was cut off, that repeated another, or
 // whose picture was never on screen is wasted.
 pub fn measure(timeline: Timeline) -> Usage {
@@ -21,11 +28,32 @@ pub fn measure(timeline: Timeline) -> Usage {
     if was_seen(timeline, timeline.stays, download.panel) { 0 } else { download.bytes }
   })
 
+  // Each downloaded picture that the reader saw is viewed, once, and nothing else is.
+  claim result.viewed
+    == range_list(0, timeline.layout.panels.size).sum(panel => viewed_of(timeline, panel))
+
   var is_uncounted = seen_panels(timeline)
-  for panel in timeline.cached { is_uncounted[panel] = false }
+  for at, panel in timeline.cached {
+    invariant every other, is_marked in is_uncounted {
+      is_marked
+        == (was_seen(timeline, timeline.stays, other)
+          and not timeline.cached[..at].any(each => each == other))
+    }
+
+    is_uncounted[panel] = false
+  }
 
   var viewed = 0, wasted = 0
-  for download in timeline.downloads {
+  for at, download in timeline.downloads {
+    invariant viewed == counted(timeline, is_uncounted)
+    invariant every panel, is_marked in is_uncounted {
+      not is_marked
+        or (not timeline.cached.any(each => each == panel)
+          and every done in timeline.downloads[..at] {
+            done.panel != panel or done.bytes != timeline.layout.panels[panel].bytes
+          })
+    }
+
     invariant every panel, is_marked in is_uncounted {
       not is_marked or was_seen(timeline, timeline.stays, panel)
     }
@@ -39,6 +67,11 @@ pub fn measure(timeline: Timeline) -> Usage {
   }
 
   Usage { viewed, wasted }
+}
+
+spec fn counted(timeline: Timeline, is_uncounted: [Bool]) -> Int {
+  range_list(0, is_uncounted.size)
+    .sum(panel => if is_uncounted[panel] { 0 } else { viewed_of(timeline, panel) })
 }
 
 // For each panel, whether it was ever on screen with its picture.
