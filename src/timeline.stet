@@ -36,13 +36,52 @@ pub spec fn Timeline.delivers(self, downloads: [Download], panel: Int, time: Int
   }
 }
 
+spec fn scroll_in(event: Event) -> Scroll? {
+  if event is :scroll(scroll) { scroll } else { none }
+}
+
+spec fn download_in(event: Event) -> Download? {
+  :download(sent) = event else return none
+  Download { panel: sent.panel, start: sent.start, end: sent.end, bytes: sent.bytes }
+}
+
+spec fn cached_in(event: Event) -> PanelIndex? {
+  if event is :cached(panel) { panel } else { none }
+}
+
+// Whether `top` is that of the latest scroll by this time, and of several, the last in the list.
+spec fn is_latest(top: Int, time: Int, scrolls: [Scroll]) -> Bool {
+  (top == 0 and every scroll in scrolls { scroll.at > time }) or any at, scroll in scrolls {
+    scroll.top == top and scroll.at <= time and every other_at, other in scrolls {
+      other.at > time or other.at < scroll.at or (other.at == scroll.at and other_at <= at)
+    }
+  }
+}
+
+spec fn follows(stays: [Stay], scrolls: [Scroll]) -> Bool {
+  every stay in stays {
+    every time in stay.from..stay.to { is_latest(stay.top, time, scrolls) }
+  }
+}
+
 // Events may be in any order. The reader is at the top of the episode until a scroll says
 // otherwise.
 pub fn from_events(take layout: Layout, events: [Event], end: Time) -> Timeline {
   claim is_unbroken(result.stays)
+  claim identical(result.layout, old layout)
+
+  // No download is lost or repeated, and the screen is always where the latest scroll put it.
+  claim result.downloads == events.filter_map(download_in)
+  claim result.cached == events.filter_map(cached_in)
+  claim follows(result.stays, events.filter_map(scroll_in))
+  claim if events.filter_map(scroll_in).all(scroll => scroll.at <= end) { result.duration() == end }
 
   var scrolls = List<Scroll>(), downloads = List<Download>(), cached = List<PanelIndex>()
-  for event in events {
+  for at, event in events {
+    invariant scrolls == events[..at].filter_map(scroll_in)
+    invariant downloads == events[..at].filter_map(download_in)
+    invariant cached == events[..at].filter_map(cached_in)
+
     match event {
       :scroll(scroll) => scrolls.push(scroll)
       :download(sent) => downloads.push(Download {
@@ -56,14 +95,27 @@ pub fn from_events(take layout: Layout, events: [Event], end: Time) -> Timeline 
   }
 
   // The sort is stable, so of two scrolls in one millisecond, the one that was sent later wins.
+  spec as_sent = scrolls
   scrolls.sort_by_int(scroll => scroll.at)
   var stays = List<Stay>(), top: Position = 0
-  for scroll in scrolls {
+  for at, scroll in scrolls {
+    invariant follows(stays, scrolls)
+    invariant top == if at == 0 { 0 } else { scrolls[at - 1].top }
+    invariant (stays.last()?.to else 0) == if at == 0 { 0 } else { scrolls[at - 1].at }
+
+    prove every time in (stays.last()?.to else 0)..scroll.at { is_latest(top, time, scrolls) }
     stay_until(edit stays, top, scroll.at)
     top = scroll.top
   }
 
+  prove every time in (stays.last()?.to else 0)..end { is_latest(top, time, scrolls) }
   stay_until(edit stays, top, end)
+  prove every stay in stays {
+    every time in stay.from..stay.to {
+      if is_latest(stay.top, time, scrolls) { is_latest(stay.top, time, as_sent) }
+    }
+  }
+
   Timeline { layout, stays, downloads, cached }
 }
 
