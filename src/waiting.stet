@@ -73,9 +73,16 @@ pub fn total_ms(timeline: Timeline) -> Int {
 
 // The blanks in order. One goes on through a scroll, if the reader is still waiting for that panel.
 pub fn blanks(timeline: Timeline) -> List<Blank> {
+  claim result.sum(blank => blank.to - blank.from) == all_blank_ms(timeline)
+
   arrivals = timeline.arrivals()
   var found = List<Blank>()
-  for stay in timeline.stays {
+  for at, stay in timeline.stays {
+    invariant found.sum(each => each.to - each.from)
+      == timeline.stays[..at].sum(done => blank_ms(timeline, done))
+
+    spec until = blank_in(stay, timeline.layout, arrivals)?.to else stay.from
+    proof count_of_beginning(stay.from, until, stay.to, time => is_blank(timeline, stay.top, time))
     blank = blank_in(stay, timeline.layout, arrivals) else continue
     if found.last() is some(last) and last.to == blank.from and last.panel == blank.panel {
       found[found.size - 1].to = blank.to
