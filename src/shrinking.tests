@@ -28,6 +28,12 @@ test "each saving is what a smaller file would really have saved" (sample: Sampl
   }
 }
 
+test "a panel whose shrinking would add to the waiting is left out" {
+  var ranking = Ranking(Episode { panels: [Panel { height: 1, bytes: 10 }] }, 30)
+  ranking.add(Savings { wait_ms: 50, by_panel: [-1] })
+  expect ranking.lines() == ["baseline wait_ms=50"]
+}
+
 test "panels are ranked by their total saving, and those that don't help are left out" {
   var ranking = Ranking(Episode { panels: List.filled(4, Panel { height: 1, bytes: 10 }) }, 30)
   ranking.add(Savings { wait_ms: 50, by_panel: [5, 4, 2, 0] })
