@@ -147,6 +147,10 @@ test "a line that isn't a command closes the connection, and the lines after it 
   })
 }
 
+test "a line may have 64 KiB" {
+  with_server(() => upload(["EPISODE tower 1:1".pad_end(65_536)]))
+}
+
 test "a line that's too long closes the connection" {
   with_server(() => {
     reply = write_bytes("gateway", "EPISODE tower 1:1{" ".repeat(65_536)}\n", 1s)

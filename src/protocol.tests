@@ -54,6 +54,7 @@ test "a number that's out of range is rejected" {
     "CLOSE e s 1 86400001",
     "SHRINK e all 0",
     "SHRINK e all 100",
+    "CLOSE e s 1 soon",
   )
   expect parse(line) fails Rejection.bad_number
 }

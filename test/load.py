@@ -23,7 +23,7 @@ def start_server():
 
 class Client:
     def __init__(self, role):
-        self.stream = socket.create_connection(("127.0.0.1", PORT), timeout=120).makefile("rw")
+        self.stream = socket.create_connection(("127.0.0.1", PORT), timeout=120).makefile("rw", encoding="utf-8")
         self.upload(f"AUTH {role} {TOKENS[role]}")
 
     def send(self, line):
@@ -47,7 +47,7 @@ class Client:
         status, count = self.send(query).split()
         assert status == "OK", (query, count)
         lines = [self.stream.readline().strip() for _ in range(int(count))]
-        print(f"{time.monotonic() - began:5.2f} s  {query[:60]}")
+        print(f"{time.monotonic() - began:5.2f} s  {query[:60]!a}")
         return lines
 
 
@@ -85,6 +85,17 @@ def check_most_panels_on_screen():
     assert publisher.ask("SHRINK thin all 1")[1:] == ["baseline wait_ms=86400000"]
 
 
+def check_longest_report():
+    # The names have 128 bytes, and each scroll begins a new blank.
+    gateway, publisher = Client("gateway"), Client("publisher")
+    name = "탑" * 42 + "ab"
+    gateway.upload(f"EPISODE {name} 1:1 1:1")
+    batches = gateway.upload_events(f"{name} {name}", 1, [f"scroll:{n * 864}:{n % 2}" for n in range(100_000)])
+    gateway.upload(f"CLOSE {name} {name} {batches} 86400000")
+    blanks = [f"blank from_ms={n * 864} to_ms={(n + 1) * 864} panel={n % 2 + 1}" for n in range(100_000)]
+    assert publisher.ask(f"SESSION {name} {name}")[4:] == blanks
+
+
 def upload_many_sessions():
     def upload_some(first):
         gateway = Client("gateway")
@@ -113,6 +124,7 @@ server = start_server()
 try:
     check_largest_session()
     check_most_panels_on_screen()
+    check_longest_report()
     upload_many_sessions()
     server.kill()
     server.wait()
