@@ -179,9 +179,6 @@ fn Link.load(edit self, layout: Layout, wanted: Span, now: Size, until: Int) {
 
   loop {
     invariant if is_rising(old @unrequested) { is_rising(@unrequested) }
-    invariant every cached: List<PanelIndex> {
-      if (old self).is_sound(layout, cached) { @is_sound(layout, cached) }
-    }
 
     start = max(@downloads.last()?.end else 0, now)
     if start >= until { return }

@@ -79,8 +79,6 @@ pub fn from_events(take layout: Layout, events: [Event], end: Time) -> Timeline 
   var scrolls = List<Scroll>(), downloads = List<Download>(), cached = List<PanelIndex>()
   for at, event in events {
     invariant scrolls == events[..at].filter_map(scroll_in)
-    invariant downloads == events[..at].filter_map(download_in)
-    invariant cached == events[..at].filter_map(cached_in)
 
     match event {
       :scroll(scroll) => scrolls.push(scroll)

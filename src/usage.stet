@@ -69,6 +69,7 @@ pub fn measure(timeline: Timeline) -> Usage {
   Usage { viewed, wasted }
 }
 
+// The viewed bytes of the panels that have been counted so far.
 spec fn counted(timeline: Timeline, is_uncounted: [Bool]) -> Int {
   range_list(0, is_uncounted.size)
     .sum(panel => if is_uncounted[panel] { 0 } else { viewed_of(timeline, panel) })
@@ -81,11 +82,7 @@ fn seen_panels(timeline: Timeline) -> List<Bool> {
 
   arrivals = timeline.arrivals()
   var is_seen = List.filled(arrivals.size, false)
-  for at, stay in timeline.stays {
-    invariant every panel, is_marked in is_seen {
-      is_marked == was_seen(timeline, timeline.stays[..at], panel)
-    }
-
+  for stay in timeline.stays {
     visible = timeline.layout.visible(stay.top)
     for panel in visible.first..visible.end {
       if arrivals[panel] < stay.to { is_seen[panel] = true }

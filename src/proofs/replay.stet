@@ -1,6 +1,7 @@
 // Why a replay has no foresight, and why its running total of waiting is right.
 part of replay
 
+// The downloads that began earlier are still explained by the same stays, and the new ones by this.
 proof fn one_more_stay(
   earlier: [Download],
   downloads: [Download],
@@ -19,9 +20,6 @@ proof fn one_more_stay(
   }
 
   claim every download in downloads { needs_no_foresight(download, past + [stay], layout, rule) }
-
-  prove every at in 0..=past.size { identical((past + [stay])[..at], past[..at]) }
-  prove identical((past + [stay])[..past.size], past) and (past + [stay])[past.size] == stay
 }
 
 // ## The connection
@@ -38,6 +36,7 @@ spec fn are_whole(downloads: [Download], layout: Layout) -> Bool {
   }
 }
 
+// Each panel is just one of cached, requested and unrequested.
 spec fn Link.is_sound(self, layout: Layout, cached: [PanelIndex]) -> Bool {
   is_rising(@unrequested)
     and are_whole(@downloads, layout)
@@ -126,36 +125,12 @@ proof fn blank_while_loading(
     lacks(stop.top, time, link.downloads, cached, layout) == (time < until)
   }
 
-  if link.unrequested.first_where(panel => stop.visible.first <= panel < stop.visible.end)
-      is some(panel) {
-    prove layout.shows(panel, stop.top)
-    prove every time in now..limit { not has_come(panel, time, link.downloads, cached) }
-  } else if link.downloads.last() is some(last)
-      and stop.visible.first <= last.panel < stop.visible.end {
-    prove layout.shows(last.panel, stop.top)
-    prove every time in now..last.end { not has_come(last.panel, time, link.downloads, cached) }
-    prove every download in link.downloads { download.end <= last.end }
-  } else {
-    prove link.downloads.size == earlier.size
-    prove every download in link.downloads {
-      if layout.shows(download.panel, stop.top) { download.end <= now }
-    }
-  }
-}
-
-// A download changes nothing about the time before it ends, and never makes a screen blank.
-proof fn later_downloads(
-  earlier: [Download],
-  downloads: [Download],
-  cached: [PanelIndex],
-  layout: Layout,
-  top: Int,
-  time: Int,
-) {
-  require downloads.starts_with(earlier)
-  claim if lacks(top, time, downloads, cached, layout) { lacks(top, time, earlier, cached, layout) }
-  claim if every download in downloads[earlier.size..] { time < download.end } {
-    lacks(top, time, downloads, cached, layout) == lacks(top, time, earlier, cached, layout)
+  // This is why `ready_time` only looks at the last download. If that isn't of a panel on screen,
+  // none was begun during this stay, and all the others were over before it began.
+  prove every download in link.downloads {
+    download.end <= now
+      or (link.downloads.last() is some(last)
+        and (download == last or (layout.shows(last.panel, stop.top) and download.end <= last.end)))
   }
 }
 
@@ -164,6 +139,8 @@ proof fn stays_end_in_order(stays: [Stay]) {
   claim every stay in stays { stay.to <= (stays.last()?.to else 0) }
 }
 
+// What's requested during a stay comes too late to change the earlier ones, and what's loaded ahead
+// comes after this one's blank has ended. `shown` is the downloads before it began to load ahead.
 proof fn one_more_wait(
   earlier: [Download],
   shown: [Download],
@@ -187,22 +164,13 @@ proof fn one_more_wait(
   claim waited(past + [stay], downloads, cached, layout)
     == waited(past, earlier, cached, layout) + until - stay.from
 
-  stays_end_in_order(past)
   prove every each in past {
     waited_in(each, downloads, cached, layout) == waited_in(each, earlier, cached, layout)
   } by {
     prove every time in each.from..each.to {
       lacks(each.top, time, downloads, cached, layout)
         == lacks(each.top, time, earlier, cached, layout)
-    } by {
-      later_downloads(earlier, downloads, cached, layout, each.top, time)
     }
-  }
-
-  prove every time in stay.from..stay.to {
-    lacks(stay.top, time, downloads, cached, layout) == (time < until)
-  } by {
-    later_downloads(shown, downloads, cached, layout, stay.top, time)
   }
 
   waiting.count_of_beginning(
@@ -227,10 +195,6 @@ proof fn measured_alike(replayed: Timeline, begun: [Download]) {
     prove every time in stay.from..stay.to {
       waiting.is_blank(replayed, stay.top, time)
         == lacks(stay.top, time, begun, replayed.cached, replayed.layout)
-    } by {
-      prove every panel in 0..replayed.layout.panels.size {
-        replayed.has_picture(panel, time) == has_come(panel, time, begun, replayed.cached)
-      }
     }
   }
 }
