@@ -22,6 +22,10 @@ pub spec fn Script.fits(self, layout: Layout) -> Bool {
 // Returns none if the session downloaded nothing, since its speed is then unknown.
 pub fn script_of(recorded: Timeline) -> Script? {
   claim if result is some(script) { script.fits(recorded.layout) }
+  claim if result is some(script) {
+    script.stops == reader.stops(recorded)
+      and every panel: PanelIndex { script.cached.has(panel) == recorded.cached.has(panel) }
+  }
 
   speed = try estimates.speed(recorded)
   Script { stops: reader.stops(recorded), cached: Set.of(recorded.cached).keys(), speed }
@@ -55,6 +59,7 @@ spec fn fetches_singly(downloads: [Download], cached: [PanelIndex]) -> Bool {
 pub fn run(script: Script, layout: Layout, rule: Rule) -> Outcome {
   proved require script.fits(layout)
   claim is_unbroken(result.timeline.stays)
+  claim result.timeline.stays.map(stay => stay.top) == script.stops.map(stop => stop.top)
   claim every download in result.timeline.downloads {
     needs_no_foresight(download, result.timeline.stays, layout, rule)
   }
