@@ -4,6 +4,7 @@
 - **What would a reader have done if the pictures had come at other times?** No recording can say. A replayed reader visits the same positions, waits at each until its pictures arrive, and then reads for as long as they really did. Where they really moved on from a blank screen, they do so again after the same time.
 - **Is a partly blank screen waiting?** Here it is: one pixel of a missing panel is enough.
 - **Who may connect?** SPEC.md doesn't say. Here a gateway's token can only send, and a publisher's can only read. There's one publisher, and gateways are trusted to vouch for their apps.
+- **May one gateway learn of another's uploads?** It gets no reports, but a refusal such as `ERR missing` or `ERR conflict` tells it whether a name is in use, and whether a guess matches what's saved. It can also add to any open session.
 - **How long are sessions kept?** Here forever. Nothing removes one.
 
 ## What must always hold
@@ -21,6 +22,7 @@
 - Speed is all the bytes over the time in which any download was running. So it includes latency and stalls, and is rounded up to a whole byte a second.
 - Pace is the pixels scrolled down over the time spent on finished screens. It leaves out screens that stayed blank, going back, jumps of over a screen, and looks of over 30 seconds.
 - Where a reader left a screen that was still blank, a replay has them read what they next scrolled past, up to one screen, at their pace. They never stay longer than they really did, and with no pace they stay just that long.
+- A rule's reach is worked out at each scroll, and holds until the next. So `seconds:N` doesn't reach less far while the reader pauses.
 - A replayed app keeps its cached panels, fetches the topmost panel that it wants, and never looks above the screen. It finishes each download, unless the session ends, when the bytes so far are wasted.
 - COMPARE with no rules compares `visible`, `panels:1`, `panels:3`, `screens:5`, `seconds:10` and `all`. Its `recorded` line covers only the replayed sessions, and the median of an even number is the lower one.
 - SHRINK lists only the panels that would save some waiting, the largest saving first, and in the episode's order if they tie.
