@@ -159,6 +159,16 @@ test "a line that's too long closes the connection" {
   })
 }
 
+test "a reply doesn't wait for the requests that were sent after it" {
+  with_server(() => {
+    // Each upload takes three seconds to reach the disk.
+    scenarios.set_disk_fault(:slow(3s))
+    lines = "AUTH gateway {gateway_token}\nEPISODE a 1:1\nEPISODE b 1:1\nEPISODE c 1:1\n"
+    expect write_bytes("eager", lines, 1s).bytes() == "OK\n"
+    for _ in 0..3 { expect write_bytes("eager", "", 4s).bytes() == "OK\n" }
+  })
+}
+
 // ## Collecting
 
 test "an episode may be sent again but not changed, even after a power failure" {

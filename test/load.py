@@ -1,5 +1,6 @@
 #!/usr/bin/env python3
-"""Runs the built server on the largest session, on more sessions than fit in a page, and through a kill.
+"""Runs the built server on the largest session, on more sessions than fit in a page, and through a kill
+and a shutdown.
 
 The test runner sets PROGRAM and PORT.
 """
@@ -8,6 +9,7 @@ import socket
 import subprocess
 import time
 from concurrent.futures import ThreadPoolExecutor
+from contextlib import suppress
 
 PORT = int(os.environ["PORT"])
 COMMAND = [os.environ["PROGRAM"], "--listen", f"127.0.0.1:{PORT}"]
@@ -51,13 +53,17 @@ class Client:
         return lines
 
 
-def check_largest_session():
+def upload_largest_session(gateway, name):
     # Panel n arrives 10 ms after the reader reaches it, and they scroll 99 times in each.
-    gateway, publisher = Client("gateway"), Client("publisher")
     gateway.upload("EPISODE long" + " 990:100000000" * 1000)
     events = [f"download:{n + 1}:{n * 9900}:{n * 9900 + 10}:100000000" for n in range(1000)]
     events += [f"scroll:{n * 100}:{n * 10}" for n in range(99_000)]
-    batches = gateway.upload_events("long ann", 1, events)
+    return gateway.upload_events(f"long {name}", 1, events)
+
+
+def check_largest_session():
+    gateway, publisher = Client("gateway"), Client("publisher")
+    batches = upload_largest_session(gateway, "ann")
     assert gateway.send(f"EVENTS long ann {batches + 1} cached:1") == "ERR too_many"
     gateway.upload(f"CLOSE long ann {batches} 9900000")
 
@@ -117,6 +123,22 @@ def check_many_sessions():
     assert eager.endswith(" saved_ms=0 extra_wasted_bytes=525000")
 
 
+def check_shutdown_during_report(server):
+    # With these sessions, SHRINK takes far longer than a shutdown waits.
+    gateway, publisher = Client("gateway"), Client("publisher")
+    for name in ["cy", "di", "ed", "flo", "gus"]:
+        gateway.upload(f"CLOSE long {name} {upload_largest_session(gateway, name)} 9900000")
+
+    # The answer that's ready comes at once, and the unfinished report gets no reply at all.
+    began = time.monotonic()
+    assert publisher.ask("SESSIONS thin\nSHRINK long seconds:1000 50") == ["ann closed"]
+    assert time.monotonic() - began < 5, "an answer was held back by the next query"
+    server.terminate()
+    assert server.wait(20) == 0
+    with suppress(ConnectionResetError):
+        assert publisher.stream.read() == ""
+
+
 same_tokens = SETTINGS | {"PUBLISHER_TOKENS": SETTINGS["GATEWAY_TOKENS"]}
 assert subprocess.run(COMMAND, env=os.environ | same_tokens, timeout=20).returncode == 2
 
@@ -130,7 +152,6 @@ try:
     server.wait()
     server = start_server()
     check_many_sessions()
-    server.terminate()
-    assert server.wait(20) == 0
+    check_shutdown_during_report(server)
 finally:
     server.kill()
