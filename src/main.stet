@@ -23,6 +23,17 @@ claim before saved_state.Database.state(_) inside talk.handle_connection {
   Tokens.sign_in returned :publisher
 }
 
+// No reply is still held back when a request goes to the store, which may take a long time.
+spec fn has_sent_every_reply() -> Bool {
+  after listener.Connection.send(_, _) returned _ { listener.Connection.flush returned _ }
+}
+
+claim before saved_state.Database.change(_, _) inside talk.handle_connection {
+  has_sent_every_reply()
+}
+
+claim before saved_state.Database.state(_) inside talk.handle_connection { has_sent_every_reply() }
+
 data Options is cli.Cli {
   listen: net.Address,  // where gateways and the publisher connect
   data: cli.File?,      // the folder that holds the sessions (data by default)
