@@ -35,6 +35,7 @@ pub fn handle_connection(edit connection: listener.Connection, tokens: Tokens) {
   connection.send("OK\n")
   loop {
     connection.mark_idle()  // A shutdown doesn't wait for a connection that is between requests.
+    connection.flush()  // Otherwise the last reply would wait for any requests that have arrived.
     line = connection.read_line(max_line_size)
     reply = respond(role, line) catch e {
       match e {
