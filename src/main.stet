@@ -10,6 +10,7 @@ import server/listener
 import server/saved_state
 import server/saved_state_disk
 import ./access { Tokens }
+import ./queries
 import ./state { database }
 import ./talk
 
@@ -44,6 +45,9 @@ fn serve(address: net.Address, tokens: Tokens) {
     saved_state.Database.change,
     saved_state.Database.state,
   ]
+
+  // No snapshot is kept from one read to the next.
+  claim never uses saved_state.Database.state except [queries.read_latest]
 
   has_listened = listener.serve(
     address.host,

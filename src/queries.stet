@@ -1,12 +1,15 @@
 // Answers the publisher. Each answer comes from one snapshot of the store, and its long work is
 // done on another thread, so that uploads go on meanwhile.
 import cores
+import error
 import server/listener
+import server/marks
 import server/store
 import ./comparison { Comparison }
 import ./loading { Rule }
 import ./names { Name, SessionId }
 import ./protocol { Query }
+import ./rejection { Rejection }
 import ./replay { Script }
 import ./reports
 import ./shrinking { Percent, Ranking }
@@ -18,9 +21,9 @@ import ./waiting
 pub fn answer(query: Query) -> List<Text> {
   snapshot = database.state()
   match query {
-    :episodes(after) => store.read_state(snapshot, state => state.list_episodes(after))
+    :episodes(after) => read_latest(state => state.list_episodes(after))
     :sessions(episode, after) => {
-      page = store.read_state(snapshot, state => state.list_sessions(episode, after))
+      page = read_latest(state => state.list_sessions(episode, after))
       page.map(listed => "{listed.name} {if listed.is_closed { "closed" } else { "open" }}")
     }
     :session(id) => study(snapshot, id, recorded => reports.session(recorded))
@@ -108,4 +111,11 @@ fn study<T: Copy + Owned>(
 ) -> T {
   recording = store.read_state(snapshot, state => state.recording(id))
   cores.compute(() => work(recording.timeline())) else fail listener.EndReason.aborted
+}
+
+// The store gives up an old snapshot soon after it merges its files, so each read takes its own.
+fn read_latest<T: Copy + Owned>(
+  find: pure fn(State) -> T fails Rejection | error.Error allowing marks.Rows,
+) -> T {
+  store.read_state(database.state(), find)
 }
