@@ -24,6 +24,7 @@
 - Where a reader left a screen that was still blank, a replay has them read what they next scrolled past, up to one screen, at their pace. They never stay longer than they really did, and with no pace they stay just that long.
 - A rule's reach is worked out at each scroll, and holds until the next. So `seconds:N` doesn't reach less far while the reader pauses.
 - A replayed app keeps its cached panels, fetches the topmost panel that it wants, and never looks above the screen. It finishes each download, unless the session ends, when the bytes so far are wasted.
+- COMPARE and SHRINK list an episode's sessions first, and cover those that were closed by then, however long they take.
 - COMPARE with no rules compares `visible`, `panels:1`, `panels:3`, `screens:5`, `seconds:10` and `all`. Its `recorded` line covers only the replayed sessions, and the median of an even number is the lower one.
 - SHRINK lists only the panels that would save some waiting, the largest saving first, and in the episode's order if they tie.
 - A name is up to 128 bytes with no spaces or control characters, and is compared byte for byte.

@@ -1,5 +1,4 @@
-// Answers the publisher. Each answer comes from one snapshot of the store, and its long work is
-// done on another thread, so that uploads go on meanwhile.
+// Answers the publisher. The long work is done on another thread, so that uploads go on meanwhile.
 import cores
 import error
 import server/listener
@@ -13,29 +12,27 @@ import ./rejection { Rejection }
 import ./replay { Script }
 import ./reports
 import ./shrinking { Percent, Ranking }
-import ./state { database, State }
+import ./state { database, ListedSession, State }
 import ./timeline { Timeline }
 import ./waiting
 
 // Returns the lines of the answer.
 pub fn answer(query: Query) -> List<Text> {
-  snapshot = database.state()
   match query {
     :episodes(after) => read_latest(state => state.list_episodes(after))
     :sessions(episode, after) => {
       page = read_latest(state => state.list_sessions(episode, after))
       page.map(listed => "{listed.name} {if listed.is_closed { "closed" } else { "open" }}")
     }
-    :session(id) => study(snapshot, id, recorded => reports.session(recorded))
-    :compare(episode, rules) => compare(snapshot, episode, rules)
-    :shrink(episode, rule, percent) => shrink(snapshot, episode, rule, percent)
+    :session(id) => study(id, recorded => reports.session(recorded))
+    :compare(episode, rules) => compare(episode, rules)
+    :shrink(episode, rule, percent) => shrink(episode, rule, percent)
   }
 }
 
-fn compare(snapshot: Frozen<State>, episode: Name, rules: [Rule]) -> List<Text> {
+fn compare(episode: Name, rules: [Rule]) -> List<Text> {
   var totals = Comparison(rules)
   coverage = replay_each(
-    snapshot,
     episode,
     (recorded, script) => comparison.costs(recorded, script, rules),
     costs => totals.add(costs),
@@ -43,10 +40,9 @@ fn compare(snapshot: Frozen<State>, episode: Name, rules: [Rule]) -> List<Text> 
   [coverage.line()] + totals.lines()
 }
 
-fn shrink(snapshot: Frozen<State>, episode: Name, rule: Rule, percent: Percent) -> List<Text> {
-  var ranking = Ranking(store.read_state(snapshot, state => state.episode(episode)), percent)
+fn shrink(episode: Name, rule: Rule, percent: Percent) -> List<Text> {
+  var ranking = Ranking(read_latest(state => state.episode(episode)), percent)
   coverage = replay_each(
-    snapshot,
     episode,
     (recorded, script) => shrinking.savings(script, recorded.layout, rule, percent),
     savings => ranking.add(savings),
@@ -66,50 +62,55 @@ fn Coverage.line(self) -> Text {
 type Finding<T: Copy + Owned> = replayed(T) | no_speed(wait_ms: Int)
 
 // Does `work` on each session that can be replayed, and passes the result to `collect`. Only one
-// session is in memory at a time.
+// session's events are in memory at a time.
 fn replay_each<T: Copy + Owned>(
-  snapshot: Frozen<State>,
   episode: Name,
   work: pure fn(Timeline, Script) -> T,
   collect: fn(T),
 ) -> Coverage {
-  var coverage = Coverage {}, after: Name? = none
-  loop {
-    page = store.read_state(snapshot, state => state.list_sessions(episode, after))
-    after = page.last()?.name else return coverage
-    for listed in page {
-      if not listed.is_closed {
-        coverage.open += 1
-        continue
+  var coverage = Coverage {}
+  for listed in all_sessions(episode) {
+    if not listed.is_closed {
+      coverage.open += 1
+      continue
+    }
+
+    id = SessionId { episode, session: listed.name }
+    finding = study(id, recorded => match replay.script_of(recorded) {
+      some(script) => Finding<T>.replayed(work(recorded, script))
+      none => Finding<T>.no_speed(waiting.total_ms(recorded))
+    })
+
+    match finding {
+      :replayed(value) => {
+        coverage.replayed += 1
+        collect(value)
       }
-
-      id = SessionId { episode, session: listed.name }
-      finding = study(snapshot, id, recorded => match replay.script_of(recorded) {
-        some(script) => Finding<T>.replayed(work(recorded, script))
-        none => Finding<T>.no_speed(waiting.total_ms(recorded))
-      })
-
-      match finding {
-        :replayed(value) => {
-          coverage.replayed += 1
-          collect(value)
-        }
-        :no_speed(wait_ms) => {
-          coverage.no_speed += 1
-          coverage.no_speed_wait_ms += wait_ms
-        }
+      :no_speed(wait_ms) => {
+        coverage.no_speed += 1
+        coverage.no_speed_wait_ms += wait_ms
       }
     }
+  }
+
+  coverage
+}
+
+// A report lists its sessions before it replays any, or it might never catch up with the uploads.
+// A closed session never changes, so it doesn't matter when it's read.
+fn all_sessions(episode: Name) -> List<ListedSession> {
+  var sessions = List<ListedSession>()
+  loop {
+    after = sessions.last()?.name
+    page = read_latest(state => state.list_sessions(episode, after))
+    if page.is_empty() { return sessions }
+    sessions.append(page)
   }
 }
 
 // Reads a closed session, and works something out from it.
-fn study<T: Copy + Owned>(
-  snapshot: Frozen<State>,
-  id: SessionId,
-  work: pure fn(Timeline) -> T,
-) -> T {
-  recording = store.read_state(snapshot, state => state.recording(id))
+fn study<T: Copy + Owned>(id: SessionId, work: pure fn(Timeline) -> T) -> T {
+  recording = read_latest(state => state.recording(id))
   cores.compute(() => work(recording.timeline())) else fail listener.EndReason.aborted
 }
 

@@ -29,7 +29,6 @@ fn add_session(session: Name, end: Int) {
 fn check_slow_report() {
   var durations = List<Int>()
   coverage = replay_each(
-    database.state(),
     "tower",
     (recorded, _) => recorded.duration(),
     duration => {
