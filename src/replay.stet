@@ -45,6 +45,33 @@ spec fn needs_no_foresight(download: Download, stays: [Stay], layout: Layout, ru
   }
 }
 
+// Whether the app has the panel or has asked for it by this time, or else is busy with a download
+// that began earlier or is higher up.
+spec fn is_in_line(panel: Int, time: Int, downloads: [Download], cached: [PanelIndex]) -> Bool {
+  lists(cached, panel) or any download in downloads {
+    download.start <= time
+      and (download.panel == panel
+        or (time < download.end and (download.start < time or download.panel < panel)))
+  }
+}
+
+// A rule could also use the future by passing over the panels that the reader won't get to.
+spec fn skips_nothing(
+  downloads: [Download],
+  cached: [PanelIndex],
+  stays: [Stay],
+  layout: Layout,
+  rule: Rule,
+) -> Bool {
+  every at, stay in stays {
+    every panel in 0..layout.panels.size {
+      if layout.edges[panel + 1] > stay.top and rule.covers(layout, stays[..at], stay.top, panel) {
+        every time in stay.from..stay.to { is_in_line(panel, time, downloads, cached) }
+      }
+    }
+  }
+}
+
 spec fn lists(panels: [PanelIndex], panel: Int) -> Bool { panels.any(each => each == panel) }
 
 // Each download is over before the next begins, and is of a panel that the app hasn't had.
@@ -64,6 +91,8 @@ pub fn run(script: Script, layout: Layout, rule: Rule) -> Outcome {
     needs_no_foresight(download, result.timeline.stays, layout, rule)
   }
 
+  claim skips_nothing(result.timeline.downloads, script.cached, result.timeline.stays, layout, rule)
+
   // The running total is just what measuring the replay would give.
   claim result.wait_ms == waiting.all_blank_ms(result.timeline)
   claim identical(result.timeline.layout, layout) and result.timeline.cached == script.cached
@@ -73,6 +102,7 @@ pub fn run(script: Script, layout: Layout, rule: Rule) -> Outcome {
   for stop in script.stops {
     invariant is_unbroken(stays)
     invariant every download in link.downloads { needs_no_foresight(download, stays, layout, rule) }
+    invariant skips_nothing(link.downloads, script.cached, stays, layout, rule)
     invariant link.is_sound(layout, script.cached)
     invariant every download in link.downloads { download.start < (stays.last()?.to else 0) }
     invariant wait_ms == waited(stays, link.downloads, script.cached, layout)
@@ -82,6 +112,7 @@ pub fn run(script: Script, layout: Layout, rule: Rule) -> Outcome {
     limit = if stop.patience_ms is some(patience) { now + patience } else { Int.max_value() }
 
     spec earlier = link.downloads
+    spec before = link
     link.load(layout, stop.visible, now, limit)
     spec shown = link
     blank_until = min(max(link.ready_time(stop.visible), now), limit)
@@ -99,6 +130,16 @@ pub fn run(script: Script, layout: Layout, rule: Rule) -> Outcome {
     }
 
     proof one_more_stay(earlier, link.downloads, past, stays[past.size], layout, rule)
+    proof in_line_throughout(before, shown, link, script.cached, stop.visible, wanted, now, leave)
+    proof one_more_line(
+      earlier,
+      link.downloads,
+      script.cached,
+      past,
+      stays[past.size],
+      layout,
+      rule,
+    )
 
     proof blank_while_loading(earlier, shown, script.cached, layout, stop, now, limit, blank_until)
     proof one_more_wait(
@@ -117,6 +158,7 @@ pub fn run(script: Script, layout: Layout, rule: Rule) -> Outcome {
   downloads = link.hang_up(stays.last()?.to else 0)
   replayed = Timeline { layout, stays, downloads, cached: script.cached }
   proof measured_alike(replayed, begun)
+  proof still_in_line(replayed, begun, rule)
   Outcome { timeline: replayed, wait_ms }
 }
 
@@ -157,6 +199,9 @@ fn Link.find_unrequested(self, span: Span) -> Size? {
   }
 
   claim if is_rising(@unrequested) { (result is none) == @has_requested(span) }
+  claim if is_rising(@unrequested) and result is some(at) {
+    every panel in @unrequested { panel < span.first or panel >= @unrequested[at] }
+  }
 
   at = @unrequested.partition_point(panel => panel < span.first)
   if @unrequested.get(at) is some(panel) and panel < span.end { at } else { none }
@@ -182,8 +227,22 @@ fn Link.load(edit self, layout: Layout, wanted: Span, now: Size, until: Int) {
     if (old self).is_sound(layout, cached) { @is_sound(layout, cached) }
   }
 
+  claim @is_busy(old @downloads.size, max((old self).free_at(), now))
+  claim every cached: List<PanelIndex> {
+    if (old self).is_sound(layout, cached) and wanted.end <= layout.panels.size {
+      @has_in_line(wanted, max((old self).free_at(), now), until, cached)
+    }
+  }
+
   loop {
     invariant if is_rising(old @unrequested) { is_rising(@unrequested) }
+    invariant @is_busy(old @downloads.size, max((old self).free_at(), now))
+    invariant every cached: List<PanelIndex> {
+      if (old self).is_sound(layout, cached) and wanted.end <= layout.panels.size {
+        @is_sound(layout, cached)
+          and @has_in_line(wanted, max((old self).free_at(), now), @free_at(), cached)
+      }
+    }
 
     start = max(@downloads.last()?.end else 0, now)
     if start >= until { return }

@@ -66,6 +66,76 @@ spec fn is_cut_at(now: Int, downloads: [Download], begun: [Download]) -> Bool {
   }
 }
 
+// ## Skipping nothing
+
+// From this time until the connection is free, it's running a download after the first `skipped`.
+spec fn Link.is_busy(self, skipped: Int, from: Int) -> Bool {
+  every time in from..@free_at() {
+    any at, download in @downloads { at >= skipped and download.start <= time < download.end }
+  }
+}
+
+spec fn Link.has_in_line(self, span: Span, from: Int, to: Int, cached: [PanelIndex]) -> Bool {
+  every panel in span.first..span.end {
+    every time in from..to { is_in_line(panel, time, @downloads, cached) }
+  }
+}
+
+// A stay begins with what's left of an earlier download. Then come the panels on screen, which are
+// above the others that the rule wants, and then those others.
+proof fn in_line_throughout(
+  before: Link,
+  shown: Link,
+  link: Link,
+  cached: [PanelIndex],
+  visible: Span,
+  wanted: Span,
+  now: Size,
+  leave: Int,
+) {
+  require visible.first == wanted.first
+  require shown.downloads.starts_with(before.downloads)
+  require link.downloads.starts_with(shown.downloads)
+  require every download in before.downloads { download.start < now }
+  require every download in shown.downloads[before.downloads.size..] {
+    download.panel < visible.end
+  }
+
+  require shown.is_busy(before.downloads.size, max(before.free_at(), now))
+  require shown.has_in_line(visible, max(before.free_at(), now), leave, cached)
+  require link.has_in_line(wanted, max(shown.free_at(), now), leave, cached)
+  claim link.has_in_line(wanted, now, leave, cached)
+}
+
+proof fn one_more_line(
+  earlier: [Download],
+  downloads: [Download],
+  cached: [PanelIndex],
+  past: [Stay],
+  stay: Stay,
+  layout: Layout,
+  rule: Rule,
+) {
+  require downloads.starts_with(earlier) and skips_nothing(earlier, cached, past, layout, rule)
+  require every panel in 0..layout.panels.size {
+    if layout.edges[panel + 1] > stay.top and rule.covers(layout, past, stay.top, panel) {
+      every time in stay.from..stay.to { is_in_line(panel, time, downloads, cached) }
+    }
+  }
+
+  claim skips_nothing(downloads, cached, past + [stay], layout, rule)
+}
+
+// A download that's cut off still ran until the reader left.
+proof fn still_in_line(replayed: Timeline, begun: [Download], rule: Rule) {
+  require is_unbroken(replayed.stays)
+  require is_cut_at(replayed.stays.last()?.to else 0, replayed.downloads, begun)
+  require skips_nothing(begun, replayed.cached, replayed.stays, replayed.layout, rule)
+  claim skips_nothing(replayed.downloads, replayed.cached, replayed.stays, replayed.layout, rule)
+
+  stays_end_in_order(replayed.stays)
+}
+
 // ## Waiting
 // While a replay runs, every download is whole, so these needn't look at its bytes.
 
