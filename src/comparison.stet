@@ -11,8 +11,20 @@ pub data Cost { wait_ms: Int, used: Usage }
 
 pub data Costs { recorded: Cost, by_rule: List<Cost> }
 
+spec fn is_cost_of(found: Cost, session: Timeline) -> Bool {
+  found.wait_ms == waiting.all_blank_ms(session)
+    and found.used.viewed == usage.all_viewed(session)
+    and found.used.viewed + found.used.wasted == session.downloads.sum(download => download.bytes)
+}
+
 pub fn costs(recorded: Timeline, script: Script, rules: [Rule]) -> Costs {
   proved require script.fits(recorded.layout)
+
+  // Each rule is charged for its own replay, by the same measures as the recording.
+  claim is_cost_of(result.recorded, recorded) and result.by_rule.size == rules.size
+  claim every at, rule in rules {
+    is_cost_of(result.by_rule[at], replay.run(script, recorded.layout, rule).timeline)
+  }
 
   by_rule = rules.map(rule => cost(replay.run(script, recorded.layout, rule).timeline))
   Costs { recorded: cost(recorded), by_rule }

@@ -17,6 +17,10 @@ spec fn viewed_of(timeline: Timeline, panel: Int) -> Int {
   if was_seen(timeline, timeline.stays, panel) and not is_cached { size } else { 0 }
 }
 
+pub spec fn all_viewed(timeline: Timeline) -> Int {
+  range_list(0, timeline.layout.panels.size).sum(panel => viewed_of(timeline, panel))
+}
+
 // A picture's bytes are viewed once at most. A download that was cut off, that repeated another, or
 // whose picture was never on screen is wasted.
 pub fn measure(timeline: Timeline) -> Usage {
@@ -29,8 +33,7 @@ pub fn measure(timeline: Timeline) -> Usage {
   })
 
   // Each downloaded picture that the reader saw is viewed, once, and nothing else is.
-  claim result.viewed
-    == range_list(0, timeline.layout.panels.size).sum(panel => viewed_of(timeline, panel))
+  claim result.viewed == all_viewed(timeline)
 
   var is_uncounted = seen_panels(timeline)
   for at, panel in timeline.cached {
