@@ -136,6 +136,17 @@ pub fn State.add_events(edit self, id: SessionId, number: Size, events: List<Eve
     @episodes.row(id.episode) is some(episode) and events.all(event => event.fits(episode))
   }
 
+  // A new batch is refused only for one of the reasons that a gateway is told of.
+  claim if (old self).session_row(id) is some(known)
+      and (old self).batch_row(id, number) is none
+      and @episodes.row(id.episode) is some(episode) {
+    succeeds
+      == (known.end is none
+        and number == known.batches + 1
+        and known.events + events.size <= 100_000
+        and events.all(event => event.fits(episode)))
+  }
+
   var session = @session(id)
   if @batches.get((id.episode, id.session, number)) is some(known) {
     if known.events != events { fail Rejection.conflict }
@@ -167,6 +178,10 @@ pub fn State.close(edit self, id: SessionId, batches: Size, end: Time) {
 
   claim if (old self).session_row(id) is some(known) and known.end is not none {
     succeeds == (known.end == end and known.batches == batches) and identical(self, old self)
+  }
+
+  claim if (old self).session_row(id) is some(known) and known.end is none {
+    succeeds == (batches == known.batches and end >= known.last_scroll)
   }
 
   session = @session(id)
