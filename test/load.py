@@ -1,6 +1,6 @@
 #!/usr/bin/env python3
-"""Runs the built server on the largest session, on more sessions than fit in a page, and through a kill
-and a shutdown.
+"""Runs the built server on the largest session, on more sessions than fit in a page, through a kill and
+a shutdown, and with no room for another connection.
 
 The test runner sets PROGRAM and PORT.
 """
@@ -17,8 +17,9 @@ TOKENS = {"gateway": "gateway-0123456789abcdef", "publisher": "publisher-0123456
 SETTINGS = {f"{role.upper()}_TOKENS": f"test:{token}" for role, token in TOKENS.items()}
 
 
-def start_server():
-    server = subprocess.Popen(COMMAND, env=os.environ | SETTINGS, stdout=subprocess.PIPE)
+def start_server(max_files=None):
+    limit = ["sh", "-c", f'ulimit -n {max_files} && exec "$@"', "sh"] if max_files else []
+    server = subprocess.Popen(limit + COMMAND, env=os.environ | SETTINGS, stdout=subprocess.PIPE)
     assert server.stdout.readline().startswith(b"listening on")
     return server
 
@@ -123,6 +124,17 @@ def check_many_sessions():
     assert eager.endswith(" saved_ms=0 extra_wasted_bytes=525000")
 
 
+def check_full_server(max_files):
+    # A newcomer is turned away, and those who have signed in are still served.
+    gateway, others, reply = Client("gateway"), [], b"OK\n"
+    while reply == b"OK\n" and len(others) < max_files:
+        others.append(socket.create_connection(("127.0.0.1", PORT), timeout=120))
+        others[-1].sendall(f"AUTH gateway {TOKENS['gateway']}\n".encode())
+        reply = others[-1].makefile("rb").readline()
+    assert reply == b"ERR busy\n"
+    gateway.upload("OPEN short late 1000")
+
+
 def check_shutdown_during_report(server):
     # With these sessions, SHRINK takes far longer than a shutdown waits.
     gateway, publisher = Client("gateway"), Client("publisher")
@@ -153,5 +165,7 @@ try:
     server = start_server()
     check_many_sessions()
     check_shutdown_during_report(server)
+    server = start_server(max_files=256)
+    check_full_server(max_files=256)
 finally:
     server.kill()
