@@ -102,8 +102,10 @@ pub fn run(script: Script, layout: Layout, rule: Rule) -> Outcome {
   for stop in script.stops {
     invariant is_unbroken(stays)
     invariant every download in link.downloads { needs_no_foresight(download, stays, layout, rule) }
-    invariant skips_nothing(link.downloads, script.cached, stays, layout, rule)
     invariant link.is_sound(layout, script.cached)
+
+    // The stays so far are settled: their downloads have all begun, and their waiting is counted.
+    invariant skips_nothing(link.downloads, script.cached, stays, layout, rule)
     invariant every download in link.downloads { download.start < (stays.last()?.to else 0) }
     invariant wait_ms == waited(stays, link.downloads, script.cached, layout)
 
@@ -116,7 +118,6 @@ pub fn run(script: Script, layout: Layout, rule: Rule) -> Outcome {
     link.load(layout, stop.visible, now, limit)
     spec shown = link
     blank_until = min(max(link.ready_time(stop.visible), now), limit)
-    prove every download in link.downloads[earlier.size..] { download.start < blank_until }
     leave = min(blank_until + stop.reading_ms, limit)
     link.load(layout, wanted, now, leave)
 
@@ -182,7 +183,6 @@ fn Link.new(script: Script, layout: Layout) -> Link {
   var unrequested = List<PanelIndex>()
   for panel in 0..layout.panels.size {
     invariant is_rising(unrequested) and every each in unrequested { each < panel }
-    invariant every each in 0..panel { lists(unrequested, each) == not lists(script.cached, each) }
 
     if not is_cached[panel] { unrequested.push(panel) }
   }

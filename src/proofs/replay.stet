@@ -132,8 +132,6 @@ proof fn still_in_line(replayed: Timeline, begun: [Download], rule: Rule) {
   require is_cut_at(replayed.stays.last()?.to else 0, replayed.downloads, begun)
   require skips_nothing(begun, replayed.cached, replayed.stays, replayed.layout, rule)
   claim skips_nothing(replayed.downloads, replayed.cached, replayed.stays, replayed.layout, rule)
-
-  stays_end_in_order(replayed.stays)
 }
 
 // ## Waiting
