@@ -1,18 +1,23 @@
 # Notes
 
 ## Open questions
+- **Should a stalled request count toward speed?** Here it does, even after the reader has left. Add one that hangs for ten minutes, `download:3:8000:600000:0`, to README.md's example, and Ann's speed falls from 100,000 to 838 bytes a second. Her 5 s of waiting replays as 597 s, which can decide a whole episode's totals and ranking. Leaving out attempts that brought nothing would stop that, but would hide real outages.
+- **When does a session end, if its app vanished?** At whatever time the gateway says. If the screen was blank, all the time until then is waiting, so a gateway should send the time of the app's last sign of life, and not that of its own timeout. The server could instead cap a last blank.
+- **Should a small move back spoil the pace?** Here the whole look before it is left out. A reader at 250 pixels a second, whose thumb moves the page back one pixel before each flick, is measured at 3,641. Counting only new ground, over all the finished time, would avoid that, but would count rereading as slow reading.
 - **What would a reader have done if the pictures had come at other times?** No recording can say. A replayed reader visits the same positions, waits at each until its pictures arrive, and then reads for as long as they really did. Where they really moved on from a blank screen, they do so again after the same time.
-- **Is a partly blank screen waiting?** Here it is: one pixel of a missing panel is enough.
+- **Is a partly blank screen waiting?** Here it is: one pixel of a missing panel is enough. What the reader read meanwhile then seems to take no time, so in one trial a single row of pixels turned no waiting into 2.9 s, and a pace of 334 into 10,000. A least share of the screen could be required instead.
+- **Is an event that comes again in another batch a repeat?** Here only a whole batch with the same number is. A download that's in two batches counts twice, which adds to the waste and the speed, so a gateway has to drop its apps' own repeats. The server could drop identical downloads instead.
+- **Should a report stop when the publisher hangs up?** Here it runs to its end, and uses a core meanwhile, so a client that times out and asks again piles them up. Stopping would also cut off clients such as `nc -N`, which close their sending side and then wait for the answer.
 - **Who may connect?** SPEC.md doesn't say. Here a gateway's token can only send, and a publisher's can only read. There's one publisher, and gateways are trusted to vouch for their apps.
-- **May one gateway learn of another's uploads?** It gets no reports, but a refusal such as `ERR missing` or `ERR conflict` tells it whether a name is in use, and whether a guess matches what's saved. It can also add to any open session.
+- **May one gateway learn of another's uploads?** It gets no reports, but a refusal such as `ERR missing` or `ERR conflict` tells it whether a name is in use, and whether a guess matches what's saved. It can also add to any open session, or close it. Each session could instead belong to the gateway that opened it, but then no other could take over.
 - **How long are sessions kept?** Here forever. Nothing removes one.
 
 ## What must always hold
 1. A slow download counts as waiting only while its panel is on screen.
-2. Blanks that overlap count once, so nobody waits for longer than they read.
+2. Blanks that overlap count once, so nobody waits for longer than their session lasts.
 3. A replayed rule never sees future scrolling.
 4. Every downloaded byte is counted as either viewed or wasted, and never as both.
-5. What the server has confirmed is never lost, and what a gateway sends twice counts once.
+5. What the server has confirmed is never lost, and a line that a gateway sends twice counts once.
 6. Only a gateway can add data, and only the publisher can read it.
 
 ## Other rules
@@ -29,4 +34,4 @@
 - SHRINK lists only the panels that would save some waiting, the largest saving first, and in the episode's order if they tie.
 - A name is up to 128 bytes with no spaces or control characters, and is compared byte for byte.
 - An episode has up to 1,000 panels, each of up to 1,000,000 pixels and 100,000,000 bytes. A session has up to 100,000 events and 24 hours. COMPARE takes up to 32 rules, a rule's N is from 1 to 1,000, and a percentage is from 1 to 99.
-- The server closes a connection after a failed sign-in, an unknown command, `ERR down`, a line of over 64 KiB (`ERR too_long`), or five idle minutes.
+- The server closes a connection after a failed sign-in, an unknown command or a line that's empty or isn't UTF-8 (`ERR unknown`), `ERR down`, a line of over 64 KiB or a first line of over 1 KiB (`ERR too_long`), or five idle minutes.
