@@ -451,6 +451,82 @@ test "a report that races with a session's end counts it once, as open or as clo
   })
 }
 
+// ## Speed and pace
+
+// Uploads README.md's episode, with one closed session.
+fn upload_alone(sent: Str, end: Int = 9000) {
+  upload([
+    "EPISODE tower 1000:100000 1000:400000 1000:100000",
+    "OPEN tower ann 1000",
+    "EVENTS tower ann 1 {sent}",
+    "CLOSE tower ann 1 {end}",
+  ])
+}
+
+const readme_events = "download:1:0:1000:100000 scroll:3000:1000 download:2:3000:7000:400000"
+
+test "README.md's example has the same answers with a request that hangs for ten minutes" {
+  with_server(() => {
+    upload_alone(each("{readme_events}", "{readme_events} download:3:8000:600000:0"))
+    expect answer_lines("SESSION tower ann") == [
+      "time total_ms=9000 wait_ms=5000",
+      "data viewed_bytes=500000 wasted_bytes=0",
+      "speed bytes_per_s=100000",
+      "pace pixels_per_s=500",
+      "blank from_ms=0 to_ms=1000 panel=1",
+      "blank from_ms=3000 to_ms=7000 panel=2",
+    ]
+    expect answer_lines("COMPARE tower visible panels:1") == [
+      "sessions replayed=1 open=0 no_speed=0 no_speed_wait_ms=0",
+      "recorded wait_ms=5000 median_wait_ms=5000 viewed_bytes=500000 wasted_bytes=0",
+      "visible wait_ms=5000 median_wait_ms=5000 viewed_bytes=500000 wasted_bytes=0 saved_ms=0 extra_wasted_bytes=0",
+      "panels:1 wait_ms=3000 median_wait_ms=3000 viewed_bytes=500000 wasted_bytes=100000 saved_ms=2000 extra_wasted_bytes=100000",
+    ]
+    expect answer_lines("SHRINK tower panels:1 50") == [
+      "sessions replayed=1 open=0 no_speed=0 no_speed_wait_ms=0",
+      "baseline wait_ms=3000",
+      "shrink panel=2 bytes=400000 shrunk_bytes=200000 saved_ms=2000",
+      "shrink panel=1 bytes=100000 shrunk_bytes=50000 saved_ms=500",
+    ]
+  })
+}
+
+test "a download that trickles for the whole session is wasted, and doesn't slow its replay" {
+  with_server(() => {
+    upload_alone("{readme_events} download:3:0:300000:1400", 300_000)
+    expect answer_lines("SESSION tower ann")[..3] == [
+      "time total_ms=300000 wait_ms=5000",
+      "data viewed_bytes=500000 wasted_bytes=1400",
+      "speed bytes_per_s=100000",
+    ]
+    compared = answer_lines("COMPARE tower visible panels:1")
+    expect compared[2].starts_with("visible wait_ms=5000 ")
+    expect compared[3].starts_with("panels:1 wait_ms=3000 ")
+  })
+}
+
+test "a whole picture counts toward speed only if it came by the session's end" {
+  (arrival, speed, wait_ms) = each((9001, 100_000, 5000), (9000, 85_715, 5834))
+  with_server(() => {
+    upload_alone("{readme_events} download:3:7000:{arrival}:100000")
+    expect answer_lines("SESSION tower ann")[1..3]
+      == ["data viewed_bytes=500000 wasted_bytes=100000", "speed bytes_per_s={speed}"]
+    expect answer_lines("COMPARE tower visible")[2].starts_with("visible wait_ms={wait_ms} ")
+  })
+}
+
+test "a session that never got a whole picture is replayed at the speed of what it did get" {
+  with_server(() => {
+    upload_alone("download:1:0:4000:20000", 4000)
+    expect answer_lines("SESSION tower ann")[2] == "speed bytes_per_s=5000"
+    expect answer_lines("COMPARE tower visible") == [
+      "sessions replayed=1 open=0 no_speed=0 no_speed_wait_ms=0",
+      "recorded wait_ms=4000 median_wait_ms=4000 viewed_bytes=0 wasted_bytes=20000",
+      "visible wait_ms=4000 median_wait_ms=4000 viewed_bytes=0 wasted_bytes=20000 saved_ms=0 extra_wasted_bytes=0",
+    ]
+  })
+}
+
 // ## Uploads in any order
 
 // One name begins the other, so that their rows lie side by side.
