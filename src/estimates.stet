@@ -1,5 +1,5 @@
 // Estimates a session's connection speed and its reader's natural pace.
-import ./timeline { Download, Timeline }
+import ./timeline { Download, Stay, Timeline }
 import ./waiting
 
 // A reader who looks at one finished screen for longer than this has put the phone down.
@@ -15,9 +15,19 @@ fn rate(amount: Int, ms: Int) -> Rate? {
 
 // The bytes that were downloaded, over the time that the connection was busy.
 pub fn speed(timeline: Timeline) -> Rate? {
+  claim if timeline.finished().is_empty() {
+    result == throughput(timeline.downloads)
+  } else {
+    result == throughput(timeline.finished())
+  }
+
+  throughput(timeline.downloads)
+}
+
+fn throughput(downloads: [Download]) -> Rate? {
   // If every download was too quick for the app's clock, together they count as a millisecond.
-  busy_ms = max(busy_time(timeline.downloads), 1)
-  rate(timeline.downloads.sum(download => download.bytes), busy_ms)
+  busy_ms = max(busy_time(downloads), 1)
+  rate(downloads.sum(download => download.bytes), busy_ms)
 }
 
 // Downloads that run together share the connection, so the time that they overlap counts once.
@@ -35,13 +45,16 @@ fn busy_time(downloads: [Download]) -> Int {
 // The pixels that the reader scrolled down, over the time that they had a finished screen to read.
 // Scrolling over blanks, going back, skipping more than a screen and taking a break aren't reading.
 pub fn pace(timeline: Timeline) -> Rate? {
-  blank_ms = waiting.by_stay(timeline)
+  pace_over(timeline.stays, waiting.by_stay(timeline), timeline.layout.screen)
+}
+
+fn pace_over(stays: [Stay], blank_ms: [Int], screen: Int) -> Rate? {
   var pixels = 0, ms = 0
-  for at, stay in timeline.stays {
-    next = timeline.stays.get(at + 1) else break
+  for at, stay in stays {
+    next = stays.get(at + 1) else break
     distance = next.top - stay.top
     clear_ms = stay.to - stay.from - blank_ms[at]
-    if 0 < distance <= timeline.layout.screen and 0 < clear_ms <= longest_look_ms {
+    if 0 < distance <= screen and 0 < clear_ms <= longest_look_ms {
       pixels += distance
       ms += clear_ms
     }

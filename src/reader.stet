@@ -32,6 +32,14 @@ pub fn stops(recorded: Timeline) -> List<Stop> {
   claim result.size == recorded.stays.size
   claim every at, stay in recorded.stays { is_stop_for(result[at], stay, recorded) }
 
+  // For a screen that stayed blank, the downloads matter only through the pace.
+  claim every at, stop in result {
+    if stop.patience_ms is not none {
+      stop.reading_ms
+        == time_to_read(recorded.stays, at, recorded.layout.screen, estimates.pace(recorded))
+    }
+  }
+
   blank_ms = waiting.by_stay(recorded)
   pace = estimates.pace(recorded)
   screen = recorded.layout.screen
@@ -45,9 +53,7 @@ pub fn stops(recorded: Timeline) -> List<Stop> {
       continue
     }
 
-    // They would have read what their next scroll took off the screen, or at the end, all of it.
-    distance = if recorded.stays.get(at + 1) is some(next) { next.top - stay.top } else { screen }
-    reading_ms = time_to_read(min(distance.abs(), screen), pace, stay_ms)
+    reading_ms = time_to_read(recorded.stays, at, screen, pace)
     found.push(Stop { top: stay.top, visible, reading_ms, patience_ms: stay_ms })
   }
 
@@ -55,6 +61,11 @@ pub fn stops(recorded: Timeline) -> List<Stop> {
 }
 
 // Taking a wait away never makes a reader slower. With no pace to go by, they keep their real time.
-fn time_to_read(pixels: Int, pace: Rate?, recorded_ms: Int) -> Int {
+fn time_to_read(stays: [Stay], at: Size, screen: Int, pace: Rate?) -> Int {
+  recorded_ms = stays[at].to - stays[at].from
+
+  // They would have read what their next scroll took off the screen, or at the end, all of it.
+  distance = if stays.get(at + 1) is some(next) { next.top - stays[at].top } else { screen }
+  pixels = min(distance.abs(), screen)
   min((pixels * 1000).ceil_div(pace else return recorded_ms), recorded_ms)
 }

@@ -31,6 +31,33 @@ pub fn script_of(recorded: Timeline) -> Script? {
   Script { stops: reader.stops(recorded), cached: Set.of(recorded.cached).keys(), speed }
 }
 
+// Once a whole picture has come by a session's end, no download that was cut off or ended later
+// changes its script, which is all that a replay knows of it besides the layout.
+pub proof fn script_ignores_unfinished(one: Timeline, other: Timeline) {
+  require identical(one, Timeline { ..other, downloads: one.downloads }) and is_unbroken(one.stays)
+  require one.finished() == other.finished() and not one.finished().is_empty()
+  require estimates.pace(one) returns _, estimates.pace(other) returns _
+  claim if script_of(one) returns first and script_of(other) returns second { first == second }
+
+  prove every stay in one.stays { stay.to <= (one.stays.last()?.to else 0) }
+  prove every panel: Int, time: Int {
+    if time <= (one.stays.last()?.to else 0) {
+      one.has_picture(panel, time) == other.has_picture(panel, time)
+    }
+  }
+
+  prove every stay in one.stays { waiting.blank_ms(one, stay) == waiting.blank_ms(other, stay) }
+  prove one.stays.map(stay => waiting.blank_ms(one, stay))
+    == other.stays.map(stay => waiting.blank_ms(other, stay))
+  prove if estimates.speed(one) returns a and estimates.speed(other) returns b { a == b }
+  prove estimates.pace(one) == estimates.pace(other)
+  prove if reader.stops(one) returns a and reader.stops(other) returns b {
+    every at in 0..a.size { a[at].reading_ms == b[at].reading_ms }
+  }
+
+  prove if reader.stops(one) returns a and reader.stops(other) returns b { a == b }
+}
+
 // The replayed session is a timeline like a recorded one, and is measured by the same code. The
 // wait is also added up along the way, which is much faster than measuring it.
 pub data Outcome { timeline: Timeline, wait_ms: Int }

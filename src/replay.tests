@@ -1,4 +1,5 @@
-import ./samples { Sample, Small, Tick, session }
+import ./events { Attempt, Event, Time }
+import ./samples { Sample, Small, SmallTime, Tick, session }
 import ./slow_replay { SmallRule, step_by_step }
 import ./usage { Usage }
 import ./waiting
@@ -97,6 +98,45 @@ test "a session that loaded by a rule replays under it just as it was" (
   real = run(script, sample.recorded().layout, small.rule()).timeline
   again = run(Script { ..script, stops: reader.stops(real) }, real.layout, small.rule())
   expect again.timeline == real
+}
+
+// A download that was cut off at any time of the day, or that ended after the session.
+type Stray = cut_off(lacking: Small, end: Time) | late(by_ms: Time)
+
+fn Stray.attempt(self, recorded: Timeline, panel: Int, start: Time) -> Attempt {
+  size = recorded.layout.panels[panel].bytes
+  (bytes, end) = match self {
+    :cut_off(lacking, end) => (max(size - lacking, 0), end)
+    :late(by_ms) => (size, min(recorded.duration() + 1 + by_ms, events.max_session_ms))
+  }
+
+  Attempt { panel, start: min(start, end), end, bytes }
+}
+
+test "once a picture has come, a download that's cut off or late only adds to the waste" (
+  drawn: Sample,
+  tick: Tick,
+  first: (Small, SmallTime),
+  strays: List<(Stray, Small, Time, Bool)>,
+  small: SmallRule,
+) {
+  sample = Sample { ..drawn, steps: drawn.steps + [:finish(first.0, 0, first.1)] }
+  clean = sample.recorded(tick.ms)
+  var sent = sample.events(tick.ms), used = usage.measure(clean)
+  for (stray, number, start, is_sent_first) in strays {
+    attempt = stray.attempt(clean, number - 1, start)
+    sent.insert(if is_sent_first { 0 } else { sent.size }, Event.download(attempt))
+    used.wasted += attempt.bytes
+  }
+
+  noisy = timeline.from_events(clean.layout, sent, clean.duration())
+  expect usage.measure(noisy) == used
+  expect estimates.speed(noisy) == estimates.speed(clean)
+  expect replayed_under(small.rule(), noisy) == replayed_under(small.rule(), clean)
+}
+
+fn replayed_under(rule: Rule, recorded: Timeline) -> Outcome {
+  run(script_of(recorded) else panic("no speed"), recorded.layout, rule)
 }
 
 test "a rule in seconds forgets a jump once it's out of the window" {

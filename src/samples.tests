@@ -123,7 +123,10 @@ pub fn Sample.pace(self, tick_ms: Int) -> Int? {
 }
 
 pub fn Sample.speed(self, tick_ms: Int) -> Int? {
-  attempts = @events().filter_map(event => if event is :download(sent) { some(sent) } else { none })
+  in_time = @steps.filter(step => step is :finish(_, start, length) and start + length <= @end())
+  counted = Sample { ..self, steps: if in_time.is_empty() { @steps } else { in_time } }
+  attempts =
+    counted.events().filter_map(event => if event is :download(sent) { some(sent) } else { none })
   bytes = attempts.sum(sent => sent.bytes)
   ticks = List.filled_by(40, time => time)
   busy_ms = tick_ms * ticks.count(time => attempts.any(sent => sent.start <= time < sent.end))

@@ -36,6 +36,13 @@ pub spec fn Timeline.delivers(self, downloads: [Download], panel: Int, time: Int
   }
 }
 
+// The downloads that brought all of their picture, and ended no later than the session did.
+pub spec fn Timeline.finished(self) -> [Download] {
+  @downloads.filter(each => {
+    @layout.panels.get(each.panel)?.bytes == each.bytes and each.end <= (@stays.last()?.to else 0)
+  })
+}
+
 spec fn scroll_in(event: Event) -> Scroll? {
   if event is :scroll(scroll) { scroll } else { none }
 }
