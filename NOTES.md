@@ -1,7 +1,6 @@
 # Notes
 
 ## Open questions
-- **Should a stalled request count toward speed?** Here it does, even after the reader has left. Add one that hangs for ten minutes, `download:3:8000:600000:0`, to README.md's example, and Ann's speed falls from 100,000 to 838 bytes a second. Her 5 s of waiting replays as 597 s, which can decide a whole episode's totals and ranking. Leaving out attempts that brought nothing would stop that, but would hide real outages.
 - **When does a session end, if its app vanished?** At whatever time the gateway says. If the screen was blank, all the time until then is waiting, so a gateway should send the time of the app's last sign of life, and not that of its own timeout. The server could instead cap a last blank.
 - **Should a small move back spoil the pace?** Here the whole look before it is left out. A reader at 250 pixels a second, whose thumb moves the page back one pixel before each flick, is measured at 3,641. Counting only new ground, over all the finished time, would avoid that, but would count rereading as slow reading.
 - **What would a reader have done if the pictures had come at other times?** No recording can say. A replayed reader visits the same positions, waits at each until its pictures arrive, and then reads for as long as they really did. Where they really moved on from a blank screen, they do so again after the same time.
@@ -19,12 +18,14 @@
 4. Every downloaded byte is counted as either viewed or wasted, and never as both.
 5. What the server has confirmed is never lost, and a line that a gateway sends twice counts once.
 6. Only a gateway can add data, and only the publisher can read it.
+7. Once a session has downloaded a whole picture by its end, no download that was cut off or ended after the session changes its speed, or any replay of it.
 
 ## Other rules
 - The reader is at position 0 until the first scroll, and stays at each position until the next. Of two scrolls in one millisecond, the one that was sent later wins.
 - A blank names the missing panel that arrived last, or the topmost of several that tie.
 - A picture's bytes are viewed once, if it's on screen for a millisecond after it has arrived. Downloads that were cut off, repeated or of a cached panel are wasted. Parts aren't joined, so an app reports a resumed download as one.
-- Speed is all the bytes over the time in which any download was running. So it includes latency and stalls, and is rounded up to a whole byte a second.
+- Speed goes by the downloads that brought their whole picture and ended no later than the session did, including repeats and those of a cached panel. If a session has none, all of its downloads count. It's their bytes over the time in which any of them was running, so it includes latency, and is rounded up to a whole byte a second.
+- A download that's left out of speed is still counted as wasted, with all the bytes that it reports, even if it ended after the session did.
 - Pace is the pixels scrolled down over the time spent on finished screens. It leaves out screens that stayed blank, going back, jumps of over a screen, and looks of over 30 seconds.
 - Where a reader left a screen that was still blank, a replay has them read what they next scrolled past, up to one screen, at their pace. They never stay longer than they really did, and with no pace they stay just that long.
 - A rule's reach is worked out at each scroll, and holds until the next. So `seconds:N` doesn't reach less far while the reader pauses.

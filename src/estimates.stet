@@ -13,7 +13,8 @@ fn rate(amount: Int, ms: Int) -> Rate? {
   if ms == 0 { none } else { Rate.of((amount * 1000).ceil_div(ms)) }
 }
 
-// The bytes that were downloaded, over the time that the connection was busy.
+// The bytes of the pictures that came by the session's end, over the time that it took to fetch
+// them. Other downloads may have hung for minutes, so they count only if there's nothing else.
 pub fn speed(timeline: Timeline) -> Rate? {
   claim if timeline.finished().is_empty() {
     result == throughput(timeline.downloads)
@@ -21,7 +22,9 @@ pub fn speed(timeline: Timeline) -> Rate? {
     result == throughput(timeline.finished())
   }
 
-  throughput(timeline.downloads)
+  end = timeline.duration()
+  finished = timeline.downloads.filter(each => timeline.is_whole(each) and each.end <= end)
+  throughput(if finished.is_empty() { timeline.downloads } else { finished })
 }
 
 fn throughput(downloads: [Download]) -> Rate? {

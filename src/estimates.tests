@@ -7,9 +7,18 @@ test "speed leaves out idle time, and counts downloads that overlap once" {
   expect speed(recorded("download:2:500:1000:3000 download:1:0:1000:1000")) == 4000
 }
 
-test "a download that was cut off counts toward speed, and so does one that took no time" {
+test "a repeat counts toward speed, and so does a download of a cached panel" {
+  expect speed(recorded("download:1:0:1000:1000 download:1:2000:5000:1000")) == 500
+  expect speed(recorded("cached:1 download:1:0:1000:1000 download:2:0:9000:1")) == 1000
+}
+
+test "every download counts toward speed until a whole picture has come in time" {
   expect speed(recorded("download:1:0:2000:500")) == 250
   expect speed(recorded("download:1:0:86400000:1")) == 1
+  expect speed(recorded("cached:1 download:2:0:2000:1000 download:2:98001:100001:3000")) == 1000
+}
+
+test "a download that took no time counts toward speed" {
   expect speed(recorded("download:1:7:7:1000")) == 1_000_000
 }
 
