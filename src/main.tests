@@ -527,6 +527,37 @@ test "a session that never got a whole picture is replayed at the speed of what 
   })
 }
 
+fn check_pace(scrolls: Str, pace: Str) {
+  with_server(() => {
+    upload_alone("cached:1 cached:2 cached:3 {scrolls}")
+    expect answer_lines("SESSION tower ann")[3] == "pace pixels_per_s={pace}"
+  })
+}
+
+test "a look that ends in a thumb's wobble counts toward pace" {
+  check_pace("scroll:3100:-1 scroll:3200:800 scroll:6300:799 scroll:6400:1600", "251")
+}
+
+test "a wobble is a move back of at most a tenth of the screen" {
+  (top, pace) = each((400, "167"), (399, "334"))
+  check_pace("scroll:2000:500 scroll:5000:{top} scroll:6000:900", pace)
+}
+
+test "a reader who only wobbled has no pace" { check_pace("scroll:2000:-1", "unknown") }
+
+test "a wobble doesn't make a replayed reader outrun the downloads" {
+  with_server(() => {
+    // At 250 pixels a second, she'd still be reading panel 2 when panel 3 came.
+    upload_alone("download:1:0:1000:100000 scroll:4100:-1 scroll:4200:799 scroll:9000:1599", 12_000)
+    expect answer_lines("COMPARE tower panels:1")[2].starts_with("panels:1 wait_ms=1800 ")
+    expect answer_lines("SHRINK tower panels:1 50")[1..] == [
+      "baseline wait_ms=1800",
+      "shrink panel=2 bytes=400000 shrunk_bytes=200000 saved_ms=800",
+      "shrink panel=1 bytes=100000 shrunk_bytes=50000 saved_ms=500",
+    ]
+  })
+}
+
 // ## Uploads in any order
 
 // One name begins the other, so that their rows lie side by side.
