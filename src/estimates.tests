@@ -1,4 +1,4 @@
-import ./samples { Sample, Tick, session }
+import ./samples { Look, Sample, Small, SmallTime, Tick, pace_of_looks, session }
 
 fn recorded(sent: Str) -> Timeline { session("5000:1000 5000:3000", 1000, sent, 100_000) }
 
@@ -54,4 +54,64 @@ test "speed and pace match a look at every tick" (sample: Sample, tick: Tick) {
   timeline = sample.recorded(tick.ms)
   expect speed(timeline).map(known => Int(known)) == sample.speed(tick.ms)
   expect pace(timeline).map(known => Int(known)) == sample.pace(tick.ms)
+}
+
+// ## Wobbles
+// A sample's screen is too short for a tenth of it to be a pixel, so these draw their own sessions.
+
+type LookMs = Int where 1 <= it <= 30_000
+type Move = flick(pixels: Flick) | wobble(pixels: Wobble)
+type Flick = Int where 1 <= it <= 1000
+type Wobble = Int where 1 <= it <= 100
+
+test "however a reader's thumb wobbles, none of their reading time is lost" (
+  moves: List<(LookMs, Move)>,
+) {
+  var sent = "cached:1", now = 0, top = 0, scrolled_down = 0
+  for (ms, move) in moves {
+    now += ms
+    match move {
+      :flick(pixels) => {
+        top += pixels
+        scrolled_down += pixels
+      }
+      :wobble(pixels) => top -= pixels
+    }
+
+    sent.add(" scroll:{now}:{top}")
+  }
+
+  found = pace(session("1000000:1", 1000, sent, now + 1)).map(known => Int(known))
+  expect found == if scrolled_down == 0 { none } else { (scrolled_down * 1000).ceil_div(now) }
+}
+
+type TallScreen = Int where 9 <= it <= 31
+type Distance = Int where 1 <= it <= 32
+type AnyMove = back(Small) | on(Distance)
+
+// The one panel is always on screen, and arrives at some point. A look lasts up to 40 seconds.
+test "pace matches the model where some moves back are wobbles" (
+  screen: TallScreen,
+  arrival: SmallTime,
+  moves: List<(SmallTime, AnyMove)>,
+) {
+  arrival_ms = arrival * Tick.long.ms
+  var sent = "download:1:0:{arrival_ms}:1 scroll:0:10000"
+  var looks = List<Look>()
+  var now = 0
+  var top = 10_000
+  for (ticks, move) in moves {
+    ms = max(ticks * Tick.long.ms, 1)
+    now += ms
+    looks.push(Look { top, ms, clear_ms: (now - arrival_ms).clamp(0, ms) })
+    top += match move {
+      :back(pixels) => -pixels
+      :on(pixels) => pixels
+    }
+
+    sent.add(" scroll:{now}:{top}")
+  }
+
+  found = pace(session("1000000:1", screen, sent, now + 1)).map(known => Int(known))
+  expect found == pace_of_looks(looks + [Look { top }], screen)
 }

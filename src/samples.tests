@@ -108,18 +108,22 @@ pub fn Sample.looks(self, tick_ms: Int) -> List<Look> {
 
 fn divide_up(amount: Int, divisor: Int) -> Int { (amount + divisor - 1) / divisor }
 
-pub fn Sample.pace(self, tick_ms: Int) -> Int? {
-  looks = @looks(tick_ms)
+pub fn Sample.pace(self, tick_ms: Int) -> Int? { pace_of_looks(@looks(tick_ms), @screen) }
+
+pub fn pace_of_looks(looks: [Look], screen: Int) -> Int? {
   var pixels = 0, ms = 0
   for at in 1..looks.size {
     look = looks[at - 1]
-    if looks[at].top <= look.top or looks[at].top > look.top + @screen { continue }
     if look.clear_ms == 0 or look.clear_ms > 30_000 { continue }
-    pixels += looks[at].top - look.top
-    ms += look.clear_ms
+    if looks[at].top < look.top {
+      if 10 * (look.top - looks[at].top) <= screen { ms += look.clear_ms }
+    } else if looks[at].top <= look.top + screen {
+      pixels += looks[at].top - look.top
+      ms += look.clear_ms
+    }
   }
 
-  if ms == 0 { none } else { divide_up(pixels * 1000, ms) }
+  if pixels == 0 { none } else { divide_up(pixels * 1000, ms) }
 }
 
 pub fn Sample.speed(self, tick_ms: Int) -> Int? {
