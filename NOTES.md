@@ -2,7 +2,6 @@
 
 ## Open questions
 - **When does a session end, if its app vanished?** At whatever time the gateway says. If the screen was blank, all the time until then is waiting, so a gateway should send the time of the app's last sign of life, and not that of its own timeout. The server could instead cap a last blank.
-- **Should a small move back spoil the pace?** Here the whole look before it is left out. A reader at 250 pixels a second, whose thumb moves the page back one pixel before each flick, is measured at 3,641. Counting only new ground, over all the finished time, would avoid that, but would count rereading as slow reading.
 - **What would a reader have done if the pictures had come at other times?** No recording can say. A replayed reader visits the same positions, waits at each until its pictures arrive, and then reads for as long as they really did. Where they really moved on from a blank screen, they do so again after the same time.
 - **Is a partly blank screen waiting?** Here it is: one pixel of a missing panel is enough. What the reader read meanwhile then seems to take no time, so in one trial a single row of pixels turned no waiting into 2.9 s, and a pace of 334 into 10,000. A least share of the screen could be required instead.
 - **Is an event that comes again in another batch a repeat?** Here only a whole batch with the same number is. A download that's in two batches counts twice, which adds to the waste and the speed, so a gateway has to drop its apps' own repeats. The server could drop identical downloads instead.
@@ -26,7 +25,7 @@
 - A picture's bytes are viewed once, if it's on screen for a millisecond after it has arrived. Downloads that were cut off, repeated or of a cached panel are wasted. Parts aren't joined, so an app reports a resumed download as one.
 - Speed goes by the downloads that brought their whole picture and ended no later than the session did, including repeats and those of a cached panel. If a session has none, all of its downloads count. It's their bytes over the time in which any of them was running, so it includes latency, and is rounded up to a whole byte a second.
 - A download that's left out of speed is still counted as wasted, with all the bytes that it reports, even if it ended after the session did.
-- Pace is the pixels scrolled down over the time spent on finished screens. It leaves out screens that stayed blank, going back, jumps of over a screen, and looks of over 30 seconds.
+- Pace is the pixels scrolled down over the time spent on finished screens, and is `unknown` with no pixels. A look that ends in a move back of at most a tenth of the screen's height adds its time, and no pixels. Larger moves back, jumps of over a screen, screens that stayed blank and looks of over 30 seconds are left out.
 - Where a reader left a screen that was still blank, a replay has them read what they next scrolled past, up to one screen, at their pace. They never stay longer than they really did, and with no pace they stay just that long.
 - A rule's reach is worked out at each scroll, and holds until the next. So `seconds:N` doesn't reach less far while the reader pauses.
 - A replayed app keeps its cached panels, fetches the topmost panel that it wants, and never looks above the screen. It finishes each download, unless the session ends, when the bytes so far are wasted.

@@ -47,6 +47,7 @@ fn busy_time(downloads: [Download]) -> Int {
 
 // The pixels that the reader scrolled down, over the time that they had a finished screen to read.
 // Scrolling over blanks, going back, skipping more than a screen and taking a break aren't reading.
+// But a move back of up to a tenth of the screen is a thumb's wobble, so the look before it counts.
 pub fn pace(timeline: Timeline) -> Rate? {
   pace_over(timeline.stays, waiting.by_stay(timeline), timeline.layout.screen)
 }
@@ -57,8 +58,8 @@ fn pace_over(stays: [Stay], blank_ms: [Int], screen: Int) -> Rate? {
     next = stays.get(at + 1) else break
     distance = next.top - stay.top
     clear_ms = stay.to - stay.from - blank_ms[at]
-    if 0 < distance <= screen and 0 < clear_ms <= longest_look_ms {
-      pixels += distance
+    if -(screen / 10) <= distance <= screen and 0 < clear_ms <= longest_look_ms {
+      pixels += max(distance, 0)
       ms += clear_ms
     }
   }
