@@ -39,23 +39,15 @@ pub proof fn script_ignores_unfinished(one: Timeline, other: Timeline) {
   require estimates.pace(one) returns _, estimates.pace(other) returns _
   claim if script_of(one) returns first and script_of(other) returns second { first == second }
 
-  prove every stay in one.stays { stay.to <= (one.stays.last()?.to else 0) }
+  // The other downloads bring no picture while the reader is there, so the blanks are the same.
   prove every panel: Int, time: Int {
     if time <= (one.stays.last()?.to else 0) {
       one.has_picture(panel, time) == other.has_picture(panel, time)
     }
   }
 
-  prove every stay in one.stays { waiting.blank_ms(one, stay) == waiting.blank_ms(other, stay) }
   prove one.stays.map(stay => waiting.blank_ms(one, stay))
     == other.stays.map(stay => waiting.blank_ms(other, stay))
-  prove if estimates.speed(one) returns a and estimates.speed(other) returns b { a == b }
-  prove estimates.pace(one) == estimates.pace(other)
-  prove if reader.stops(one) returns a and reader.stops(other) returns b {
-    every at in 0..a.size { a[at].reading_ms == b[at].reading_ms }
-  }
-
-  prove if reader.stops(one) returns a and reader.stops(other) returns b { a == b }
 }
 
 // The replayed session is a timeline like a recorded one, and is measured by the same code. The
