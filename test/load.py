@@ -37,10 +37,10 @@ class Client:
         reply = self.send(line)
         assert reply == "OK", (line[:60], reply)
 
-    def upload_events(self, session, screen, events):
+    def upload_events(self, session, screen, events, per_batch=2000):
         """Opens a session and sends its events. Returns the number of batches."""
         self.upload(f"OPEN {session} {screen}")
-        batches = [events[at:at + 2000] for at in range(0, len(events), 2000)]
+        batches = [events[at:at + per_batch] for at in range(0, len(events), per_batch)]
         for number, batch in enumerate(batches, 1):
             self.upload(f"EVENTS {session} {number} {' '.join(batch)}")
         return len(batches)
@@ -90,6 +90,27 @@ def check_most_panels_on_screen():
     assert publisher.ask("SESSION thin ann")[0] == "time total_ms=86400000 wait_ms=86400000"
     assert publisher.ask("COMPARE thin")[2].startswith("visible wait_ms=86400000 ")
     assert publisher.ask("SHRINK thin all 1")[1:] == ["baseline wait_ms=86400000"]
+
+
+def check_most_downloads_and_wobbles():
+    # Half of the downloads are repeats that take 10 ms. The rest hang, and are cut off or come late.
+    gateway, publisher = Client("gateway"), Client("publisher")
+    gateway.upload("EPISODE shaky 1000000:100000000")
+    events = [f"download:1:{n * 10}:{n * 10 + 10}:100000000" for n in range(50_000)]
+    events += [f"download:1:{n}:86400000:{100_000_000 - n % 2}" for n in range(50_000)]
+    gateway.upload(f"CLOSE shaky ann {gateway.upload_events('shaky ann', 1000, events, per_batch=1000)} 86399999")
+    assert publisher.ask("SESSION shaky ann")[1:3] == [
+        "data viewed_bytes=100000000 wasted_bytes=9999899975000",
+        "speed bytes_per_s=10000000000",
+    ]
+
+    # Every 800 ms, Bo wobbles back by 100 pixels and flicks on by 110.
+    events = [f"scroll:{n * 800 - 100}:{n * 10 - 110}" for n in range(1, 50_001)]
+    events += [f"scroll:{n * 800}:{n * 10}" for n in range(1, 50_000)] + ["download:1:0:0:100000000"]
+    gateway.upload(f"CLOSE shaky bo {gateway.upload_events('shaky bo', 1000, events)} 40000000")
+    assert publisher.ask("SESSION shaky bo")[3] == "pace pixels_per_s=138"
+    assert publisher.ask("COMPARE shaky")[2].startswith("visible wait_ms=11 ")
+    assert publisher.ask("SHRINK shaky all 50")[2].endswith(" saved_ms=5")
 
 
 def check_longest_report():
@@ -158,6 +179,7 @@ server = start_server()
 try:
     check_largest_session()
     check_most_panels_on_screen()
+    check_most_downloads_and_wobbles()
     check_longest_report()
     upload_many_sessions()
     server.kill()
