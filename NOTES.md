@@ -1,14 +1,8 @@
 # Notes
 
 ## Open questions
-- **When does a session end, if its app vanished?** At whatever time the gateway says. If the screen was blank, all the time until then is waiting, so a gateway should send the time of the app's last sign of life, and not that of its own timeout. The server could instead cap a last blank.
-- **What would a reader have done if the pictures had come at other times?** No recording can say. A replayed reader visits the same positions, waits at each until its pictures arrive, and then reads for as long as they really did. Where they really moved on from a blank screen, they do so again after the same time.
-- **Is a partly blank screen waiting?** Here it is: one pixel of a missing panel is enough. What the reader read meanwhile then seems to take no time, so in one trial a single row of pixels turned no waiting into 2.9 s, and a pace of 334 into 10,000. A least share of the screen could be required instead.
-- **Is an event that comes again in another batch a repeat?** Here only a whole batch with the same number is. A download that's in two batches counts twice, which adds to the waste and the speed, so a gateway has to drop its apps' own repeats. The server could drop identical downloads instead.
-- **Should a report stop when the publisher hangs up?** Here it runs to its end, and uses a core meanwhile, so a client that times out and asks again piles them up. Stopping would also cut off clients such as `nc -N`, which close their sending side and then wait for the answer.
-- **Who may connect?** SPEC.md doesn't say. Here a gateway's token can only send, and a publisher's can only read. There's one publisher, and gateways are trusted to vouch for their apps.
-- **May one gateway learn of another's uploads?** It gets no reports, but a refusal such as `ERR missing` or `ERR conflict` tells it whether a name is in use, and whether a guess matches what's saved. It can also add to any open session, or close it. Each session could instead belong to the gateway that opened it, but then no other could take over.
-- **How long are sessions kept?** Here forever. Nothing removes one.
+- **Is a smooth scroll back a series of wobbles?** Here each reported move is judged alone, so it is. A reader at 250 pixels a second who then goes back half a screen keeps that pace if the app reports one move, but gets 125 if it reports ten small ones. Moves back in a row could be added up instead.
+- **Should the flick after a break count?** Here a look of over 30 seconds is left out, but if it ends in a wobble, the moment before the flick is a look of its own. One such break after a single screen turns 250 pixels a second into 486. That flick could be left out too.
 
 ## What must always hold
 1. A slow download counts as waiting only while its panel is on screen.
@@ -20,16 +14,21 @@
 7. Once a session has downloaded a whole picture by its end, no download that was cut off or ended after the session changes its speed, or any replay of it.
 
 ## Other rules
+- There are two roles: a gateway's token can only send, and the publisher's can only read. Gateways are the publisher's own and trusted. So one may add to or close any open session, and may learn from a refusal that a name is in use, or whether a guess matches what's saved.
+- Sessions are kept forever.
 - The reader is at position 0 until the first scroll, and stays at each position until the next. Of two scrolls in one millisecond, the one that was sent later wins.
+- A partly blank screen is waiting, even if it lacks only one row of pixels.
 - A blank names the missing panel that arrived last, or the topmost of several that tie.
 - A picture's bytes are viewed once, if it's on screen for a millisecond after it has arrived. Downloads that were cut off, repeated or of a cached panel are wasted. Parts aren't joined, so an app reports a resumed download as one.
 - Speed goes by the downloads that brought their whole picture and ended no later than the session did, including repeats and those of a cached panel. If a session has none, all of its downloads count. It's their bytes over the time in which any of them was running, so it includes latency, and is rounded up to a whole byte a second.
 - A download that's left out of speed is still counted as wasted, with all the bytes that it reports, even if it ended after the session did.
 - Pace is the pixels scrolled down over the time spent on finished screens, and is `unknown` with no pixels. A look that ends in a move back of at most a tenth of the screen's height adds its time, and no pixels. Larger moves back, jumps of over a screen, screens that stayed blank and looks of over 30 seconds are left out.
-- Where a reader left a screen that was still blank, a replay has them read what they next scrolled past, up to one screen, at their pace. They never stay longer than they really did, and with no pace they stay just that long.
+- A replayed reader visits the same positions, waits at each until its pictures arrive, and then reads for as long as they really did.
+- Where a reader left a screen that was still blank, a replay has them read what they next scrolled past, up to one screen, at their pace. They never stay longer than they really did, even if it's still blank, and with no pace they stay just that long.
 - A rule's reach is worked out at each scroll, and holds until the next. So `seconds:N` doesn't reach less far while the reader pauses.
 - A replayed app keeps its cached panels, fetches the topmost panel that it wants, and never looks above the screen. It finishes each download, unless the session ends, when the bytes so far are wasted.
 - COMPARE and SHRINK list an episode's sessions first, and cover those that were closed by then, however long they take.
+- A report runs to its end, even if the publisher hangs up.
 - COMPARE with no rules compares `visible`, `panels:1`, `panels:3`, `screens:5`, `seconds:10` and `all`. Its `recorded` line covers only the replayed sessions, and the median of an even number is the lower one.
 - SHRINK lists only the panels that would save some waiting, the largest saving first, and in the episode's order if they tie.
 - A name is up to 128 bytes with no spaces or control characters, and is compared byte for byte.
