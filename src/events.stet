@@ -18,7 +18,15 @@ pub type ByteCount = Int where 0 <= it <= max_bytes
 pub data Scroll { at: Time, top: Position }
 
 // One attempt to fetch a picture. If `bytes` is less than the panel's size, it was cut off.
-pub data Attempt { panel: PanelIndex, start: Time, end: Time, bytes: ByteCount } where start <= end
+// Its first byte came `latency_ms` after its start. Batches that were saved before apps could
+// report that read as 0, so they still equal their repeats.
+pub data Attempt {
+  panel: PanelIndex,
+  start: Time,
+  end: Time,
+  bytes: ByteCount,
+  latency_ms: Time = 0,
+} where start + latency_ms <= end
 
 pub type Event = scroll(Scroll) | download(Attempt) | cached(PanelIndex)
 

@@ -229,6 +229,17 @@ test "a session's lines may be sent again, but not changed" {
   })
 }
 
+test "a download with no first byte is repeated by one whose first byte is its start" {
+  with_server(() => {
+    open_a_session()
+    upload(["EVENTS tower ann 1 download:1:100:200:5", "EVENTS tower ann 2 download:1:0:9:5:3"])
+    cut_the_power()
+    upload(["EVENTS tower ann 1 download:1:100:200:5:100", "EVENTS tower ann 2 download:1:0:9:5:3"])
+    expect send("gateway", "EVENTS tower ann 1 download:1:100:200:5:101") == "ERR conflict"
+    expect send("gateway", "EVENTS tower ann 2 download:1:0:9:5") == "ERR conflict"
+  })
+}
+
 test "when a batch races with the session's end, only one of them is accepted" {
   with_server(() => {
     open_a_session()

@@ -118,21 +118,32 @@ fn parse_event(word: Str) -> Event? {
   match word.split(':').list() {
     ["scroll", at, top] =>
       :scroll(Scroll { at: try parse_time(at), top: try Position.of(try top.to_int()) })
-    ["download", panel, start, end, bytes] => :download(try parse_attempt(panel, start, end, bytes))
+    ["download", panel, start, end, bytes] =>
+      :download(try parse_attempt(panel, start, end, bytes, start))
+    ["download", panel, start, end, bytes, first_byte] =>
+      :download(try parse_attempt(panel, start, end, bytes, first_byte))
     ["cached", panel] => :cached(try parse_panel_number(panel))
     else => none
   }
 }
 
-fn parse_attempt(panel: Str, start_word: Str, end_word: Str, bytes: Str) -> Attempt? {
+fn parse_attempt(
+  panel: Str,
+  start_word: Str,
+  end_word: Str,
+  bytes: Str,
+  first_byte_word: Str,
+) -> Attempt? {
   start = try parse_time(start_word)
   end = try parse_time(end_word)
-  if end < start { return none }
+  first_byte = try parse_time(first_byte_word)
+  if not (start <= first_byte <= end) { return none }
   Attempt {
     panel: try parse_panel_number(panel),
     start,
     end,
     bytes: try ByteCount.of(try bytes.to_int()),
+    latency_ms: first_byte - start,
   }
 }
 

@@ -30,6 +30,12 @@ test "a batch has scrolls, downloads and cached panels, which are numbered from 
     == :upload(:events(SessionId { episode: "e", session: "s" }, 7, batch))
 }
 
+test "a download's first byte is from its start to its end, and is its start if it's left off" {
+  (ending, latency_ms) = each(("", 0), (":100", 0), (":101", 1), (":200", 100))
+  expect parse_event("download:1:100:200:5{ending}")
+    == Event.download(Attempt { panel: 0, start: 100, end: 200, bytes: 5, latency_ms })
+}
+
 test "an event that's malformed or out of range is rejected" {
   event = each(
     "tap:1",
@@ -40,6 +46,10 @@ test "an event that's malformed or out of range is rejected" {
     "download:1:9:8:1",
     "download:0:1:2:1",
     "download:1:1:2:-1",
+    "download:1:100:200:5:99",
+    "download:1:100:200:5:201",
+    "download:1:100:200:5:",
+    "download:1:100:200:5:150:150",
     "cached:1001",
     "cached:-9223372036854775808",
   )

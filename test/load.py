@@ -1,6 +1,6 @@
 #!/usr/bin/env python3
 """Runs the built server on the largest session, on more sessions than fit in a page, through a kill and
-a shutdown, and with no room for another connection.
+a shutdown, with no room for another connection, and on data that an earlier build saved.
 
 The test runner sets PROGRAM and PORT.
 """
@@ -8,8 +8,10 @@ import os
 import socket
 import subprocess
 import time
+import zipfile
 from concurrent.futures import ThreadPoolExecutor
 from contextlib import suppress
+from pathlib import Path
 
 PORT = int(os.environ["PORT"])
 COMMAND = [os.environ["PROGRAM"], "--listen", f"127.0.0.1:{PORT}"]
@@ -17,9 +19,9 @@ TOKENS = {"gateway": "gateway-0123456789abcdef", "publisher": "publisher-0123456
 SETTINGS = {f"{role.upper()}_TOKENS": f"test:{token}" for role, token in TOKENS.items()}
 
 
-def start_server(max_files=None):
+def start_server(max_files=None, data="data"):
     limit = ["sh", "-c", f'ulimit -n {max_files} && exec "$@"', "sh"] if max_files else []
-    server = subprocess.Popen(limit + COMMAND, env=os.environ | SETTINGS, stdout=subprocess.PIPE)
+    server = subprocess.Popen(limit + COMMAND + ["--data", data], env=os.environ | SETTINGS, stdout=subprocess.PIPE)
     assert server.stdout.readline().startswith(b"listening on")
     return server
 
@@ -172,6 +174,20 @@ def check_shutdown_during_report(server):
         assert publisher.stream.read() == ""
 
 
+def check_old_data():
+    # The last build without first bytes saved README.md's Ann, and the first batch of Bo's open session.
+    gateway, publisher = Client("gateway"), Client("publisher")
+    assert publisher.ask("SESSION old ann")[:3] == [
+        "time total_ms=9000 wait_ms=5000",
+        "data viewed_bytes=500000 wasted_bytes=0",
+        "speed bytes_per_s=100000",
+    ]
+    gateway.upload("EVENTS old bo 1 download:1:100:200:5")
+    gateway.upload("EVENTS old bo 1 download:1:100:200:5:100")
+    assert gateway.send("EVENTS old bo 1 download:1:100:200:5:101") == "ERR conflict"
+    gateway.upload("EVENTS old bo 2 download:1:200:300:5:250")
+
+
 same_tokens = SETTINGS | {"PUBLISHER_TOKENS": SETTINGS["GATEWAY_TOKENS"]}
 assert subprocess.run(COMMAND, env=os.environ | same_tokens, timeout=20).returncode == 2
 
@@ -189,5 +205,10 @@ try:
     check_shutdown_during_report(server)
     server = start_server(max_files=256)
     check_full_server(max_files=256)
+    server.kill()
+    server.wait()
+    zipfile.ZipFile(Path(__file__).parent / "old-data/before-first-bytes.zip").extractall("old")
+    server = start_server(data="old")
+    check_old_data()
 finally:
     server.kill()
