@@ -1,4 +1,5 @@
-// Estimates a session's connection speed and its reader's natural pace.
+// Estimates a session's connection speed and latency, and its reader's natural pace.
+import ./events { Time }
 import ./timeline { Download, Stay, Timeline }
 import ./waiting
 
@@ -13,8 +14,18 @@ fn rate(amount: Int, ms: Int) -> Rate? {
   if ms == 0 { none } else { Rate.of((amount * 1000).ceil_div(ms)) }
 }
 
-// The bytes of the pictures that came by the session's end, over the time that it took to fetch
-// them. Other downloads may have hung for minutes, so they count only if there's nothing else.
+// The downloads that show what the connection is like: those that brought a picture by the
+// session's end. Others may have hung for minutes, so they count only if there's nothing else.
+fn telling_downloads(timeline: Timeline) -> List<Download> {
+  claim result
+    == if timeline.finished().is_empty() { timeline.downloads } else { timeline.finished() }
+
+  end = timeline.duration()
+  finished = timeline.downloads.filter(each => timeline.is_whole(each) and each.end <= end)
+  if finished.is_empty() { timeline.downloads } else { finished }
+}
+
+// Those downloads' bytes, over the time in which they were receiving.
 pub fn speed(timeline: Timeline) -> Rate? {
   claim if timeline.finished().is_empty() {
     result == throughput(timeline.downloads)
@@ -22,9 +33,24 @@ pub fn speed(timeline: Timeline) -> Rate? {
     result == throughput(timeline.finished())
   }
 
-  end = timeline.duration()
-  finished = timeline.downloads.filter(each => timeline.is_whole(each) and each.end <= end)
-  throughput(if finished.is_empty() { timeline.downloads } else { finished })
+  throughput(telling_downloads(timeline))
+}
+
+// The median of those downloads' waits for their first byte.
+pub fn latency(timeline: Timeline) -> Time {
+  claim if timeline.finished().is_empty() {
+    result == median_latency(timeline.downloads)
+  } else {
+    result == median_latency(timeline.finished())
+  }
+
+  median_latency(telling_downloads(timeline))
+}
+
+// Of an even number, this is the lower one.
+fn median_latency(downloads: [Download]) -> Time {
+  if downloads.is_empty() { return 0 }
+  downloads.map(download => download.latency_ms).sorted()[(downloads.size - 1) / 2]
 }
 
 fn throughput(downloads: [Download]) -> Rate? {
@@ -33,12 +59,13 @@ fn throughput(downloads: [Download]) -> Rate? {
   rate(downloads.sum(download => download.bytes), busy_ms)
 }
 
-// Downloads that run together share the connection, so the time that they overlap counts once.
+// Each download counts from its first byte. Those that run together share the connection, so the
+// time that they overlap counts once.
 fn busy_time(downloads: [Download]) -> Int {
   var total = 0, busy_until = 0
-  for download in downloads.sorted_by(download => download.start) {
+  for download in downloads.sorted_by(download => download.first_byte()) {
     if download.end <= busy_until { continue }
-    total += download.end - max(download.start, busy_until)
+    total += download.end - max(download.first_byte(), busy_until)
     busy_until = download.end
   }
 

@@ -26,10 +26,32 @@ test "a session that received no bytes has no speed" {
   expect speed(recorded(each("cached:1", "download:1:0:500:0"))) is none
 }
 
+test "a download counts toward speed only from its first byte" {
+  expect speed(recorded("download:1:0:1500:1000:1000")) == 2000
+  expect speed(recorded("download:1:0:1500:1000:1500")) == 1_000_000
+
+  // The one that began later is the first to receive.
+  expect speed(recorded("download:1:0:3000:1000:2000 download:2:100:1500:3000:500")) == 2000
+}
+
+test "latency is the median wait for a first byte, and the lower one of an even number" {
+  two = "download:1:0:900:1000:700 download:2:1000:2000:3000:1020"
+  expect latency(recorded(two)) == 20
+  expect latency(recorded("{two} download:1:3000:4000:1000:3300")) == 300
+  expect latency(recorded("cached:1")) == 0
+}
+
+test "every download counts toward latency until a whole picture has come in time" {
+  unfinished = "download:2:0:9000:0:9000 download:2:0:100001:3000:8000"
+  expect latency(recorded(unfinished)) == 8000
+  expect latency(recorded("{unfinished} download:1:0:100000:1000:5")) == 5
+}
+
 test "busy time matches a look at every millisecond" (sample: Sample) {
   downloads = sample.recorded().downloads
   times = List.filled_by(40, time => time)
-  expect busy_time(downloads) == times.count(time => downloads.any(d => d.start <= time < d.end))
+  expect busy_time(downloads)
+    == times.count(time => downloads.any(d => d.start + d.latency_ms <= time < d.end))
 }
 
 test "waiting doesn't slow a reader's natural pace" {
@@ -50,9 +72,10 @@ test "a reader who never scrolled on from a finished screen has no pace" {
   expect pace(recorded(each("cached:1", "scroll:1000:500 scroll:2000:900"))) is none
 }
 
-test "speed and pace match a look at every tick" (sample: Sample, tick: Tick) {
+test "speed, latency and pace match a look at every tick" (sample: Sample, tick: Tick) {
   timeline = sample.recorded(tick.ms)
   expect speed(timeline).map(known => Int(known)) == sample.speed(tick.ms)
+  expect latency(timeline) == sample.latency(tick.ms)
   expect pace(timeline).map(known => Int(known)) == sample.pace(tick.ms)
 }
 

@@ -569,6 +569,38 @@ test "a wobble doesn't make a replayed reader outrun the downloads" {
   })
 }
 
+// ## First bytes
+
+const slow_start_events = "download:1:0:1500:100000:1000 scroll:2000:1000 download:2:2000:5000:400000:3000 scroll:5500:2000 download:3:5500:7000:100000:6500"
+
+test "a session's speed leaves out its latency, which is reported beside it" {
+  with_server(() => {
+    upload_alone(slow_start_events, 7500)
+    lines = answer_lines("SESSION tower ann")
+    expect lines[0] == "time total_ms=7500 wait_ms=6000"
+    expect lines[2] == "speed bytes_per_s=200000 latency_ms=1000"
+  })
+}
+
+test "latency is the lower median, and a request that hangs doesn't change it" {
+  hung = each("", "download:3:0:600000:0:600000")
+  with_server(() => {
+    upload_alone(
+      "download:1:0:1200:100000:200 scroll:3000:1000 download:2:3000:7600:400000:3600 {hung}"
+    )
+    lines = answer_lines("SESSION tower ann")
+    expect lines[0] == "time total_ms=9000 wait_ms=5800"
+    expect lines[2] == "speed bytes_per_s=100000 latency_ms=200"
+  })
+}
+
+test "a session with no speed can still have a latency" {
+  with_server(() => {
+    upload_alone("download:1:0:500:0:400")
+    expect answer_lines("SESSION tower ann")[2] == "speed bytes_per_s=unknown latency_ms=400"
+  })
+}
+
 // ## Uploads in any order
 
 // One name begins the other, so that their rows lie side by side.
@@ -691,7 +723,10 @@ fn upload_sample(name: Str, sample: Sample, is_closed: Bool) {
   upload(["OPEN tower {name} {sample.screen}"])
   words = sample.events().map(event => match event {
     :scroll(scroll) => "scroll:{scroll.at}:{scroll.top}"
-    :download(sent) => "download:{sent.panel + 1}:{sent.start}:{sent.end}:{sent.bytes}"
+    :download(sent) => {
+      first_byte = sent.start + sent.latency_ms
+      "download:{sent.panel + 1}:{sent.start}:{sent.end}:{sent.bytes}:{first_byte}"
+    }
     :cached(panel) => "cached:{panel + 1}"
   })
 
@@ -735,10 +770,11 @@ fn total_fields(sessions: [Measured]) -> Text {
 
 fn expected_session(sample: Sample) -> List<Text> {
   Measured { wait_ms, used } = as_recorded(sample)
+  latency = if sample.latency(1) > 0 { " latency_ms={sample.latency(1)}" } else { "" }
   [
     "time total_ms={sample.end()} wait_ms={wait_ms}",
     "data viewed_bytes={used.viewed} wasted_bytes={used.wasted}",
-    "speed bytes_per_s={known(sample.speed(1))}",
+    "speed bytes_per_s={known(sample.speed(1))}{latency}",
     "pace pixels_per_s={known(sample.pace(1))}",
   ]
 }

@@ -267,7 +267,13 @@ fn Link.load(edit self, layout: Layout, wanted: Span, now: Size, until: Int) {
     if start >= until { return }
     panel = @unrequested.remove(@find_unrequested(wanted) else return)
     bytes = layout.panels[panel].bytes
-    @downloads.push(Download { panel, start, end: start + (bytes * 1000).ceil_div(@speed), bytes })
+    @downloads.push(Download {
+      panel,
+      start,
+      end: start + (bytes * 1000).ceil_div(@speed),
+      bytes,
+      latency_ms: 0,
+    })
   }
 }
 

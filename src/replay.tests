@@ -1,5 +1,5 @@
 import ./events { Attempt, Event, Time }
-import ./samples { Sample, Small, SmallTime, Tick, session }
+import ./samples { Lag, Sample, Small, SmallTime, Tick, session }
 import ./slow_replay { SmallRule, step_by_step }
 import ./usage { Usage }
 import ./waiting
@@ -103,28 +103,29 @@ test "a session that loaded by a rule replays under it just as it was" (
 // A download that was cut off at any time of the day, or that ended after the session.
 type Stray = cut_off(lacking: Small, end: Time) | late(by_ms: Time)
 
-fn Stray.attempt(self, recorded: Timeline, panel: Int, start: Time) -> Attempt {
+fn Stray.attempt(self, recorded: Timeline, panel: Int, start: Time, lag: Time) -> Attempt {
   size = recorded.layout.panels[panel].bytes
   (bytes, end) = match self {
     :cut_off(lacking, end) => (max(size - lacking, 0), end)
     :late(by_ms) => (size, min(recorded.duration() + 1 + by_ms, events.max_session_ms))
   }
 
-  Attempt { panel, start: min(start, end), end, bytes }
+  began = min(start, end)
+  Attempt { panel, start: began, end, bytes, latency_ms: min(lag, end - began) }
 }
 
 test "once a picture has come, a download that's cut off or late only adds to the waste" (
   drawn: Sample,
   tick: Tick,
-  first: (Small, SmallTime),
-  strays: List<(Stray, Small, Time, Bool)>,
+  first: (Small, SmallTime, Lag),
+  strays: List<(Stray, Small, Time, Time, Bool)>,
   small: SmallRule,
 ) {
-  sample = Sample { ..drawn, steps: drawn.steps + [:finish(first.0, 0, first.1)] }
+  sample = Sample { ..drawn, steps: drawn.steps + [:finish(first.0, 0, first.1, first.2)] }
   clean = sample.recorded(tick.ms)
   var sent = sample.events(tick.ms), used = usage.measure(clean)
-  for (stray, number, start, is_sent_first) in strays {
-    attempt = stray.attempt(clean, number - 1, start)
+  for (stray, number, start, lag, is_sent_first) in strays {
+    attempt = stray.attempt(clean, number - 1, start, lag)
     sent.insert(if is_sent_first { 0 } else { sent.size }, Event.download(attempt))
     used.wasted += attempt.bytes
   }
@@ -132,6 +133,7 @@ test "once a picture has come, a download that's cut off or late only adds to th
   noisy = timeline.from_events(clean.layout, sent, clean.duration())
   expect usage.measure(noisy) == used
   expect estimates.speed(noisy) == estimates.speed(clean)
+  expect estimates.latency(noisy) == estimates.latency(clean)
   expect replayed_under(small.rule(), noisy) == replayed_under(small.rule(), clean)
 }
 

@@ -17,10 +17,13 @@ pub type Small = Int where 1 <= it <= 5
 pub type SmallTime = Int where 0 <= it <= 20
 pub type SmallPosition = Int where -4 <= it <= 16
 
+// A download's first byte comes this long after its start, or at its end if that's sooner.
+pub type Lag = Int where 0 <= it <= 4
+
 pub type Step =
   | scroll(at: SmallTime, top: SmallPosition)
-  | finish(panel: Small, start: SmallTime, length: SmallTime)
-  | cut_off(panel: Small, start: SmallTime, length: SmallTime, lacking: Small)
+  | finish(panel: Small, start: SmallTime, length: SmallTime, lag: Lag)
+  | cut_off(panel: Small, start: SmallTime, length: SmallTime, lag: Lag, lacking: Small)
   | cache(panel: Small)
 
 pub data Sample { panels: [(Small, Small); 5], screen: Small, steps: List<Step>, extra: SmallTime }
@@ -39,16 +42,19 @@ pub table Tick | ms: Int {
 pub fn Sample.events(self, tick_ms: Int = 1) -> List<Event> {
   @steps.map(step => match step {
     :scroll(at, top) => Event.scroll(Scroll { at: at * tick_ms, top })
-    :finish(number, start, length) => @attempt(number - 1, start * tick_ms, length * tick_ms, 0)
-    :cut_off(number, start, length, lacking) => {
-      @attempt(number - 1, start * tick_ms, length * tick_ms, lacking)
+    :finish(number, start, length, lag) => {
+      @attempt(number - 1, start * tick_ms, length * tick_ms, lag * tick_ms, 0)
+    }
+    :cut_off(number, start, length, lag, lacking) => {
+      @attempt(number - 1, start * tick_ms, length * tick_ms, lag * tick_ms, lacking)
     }
     :cache(number) => Event.cached(number - 1)
   })
 }
 
-fn Sample.attempt(self, panel: Int, start: Int, length: Int, lacking: Int) -> Event {
-  :download(Attempt { panel, start, end: start + length, bytes: max(@bytes(panel) - lacking, 0) })
+fn Sample.attempt(self, panel: Int, start: Int, length: Int, lag: Int, lacking: Int) -> Event {
+  bytes = max(@bytes(panel) - lacking, 0)
+  :download(Attempt { panel, start, end: start + length, bytes, latency_ms: min(lag, length) })
 }
 
 pub fn Sample.recorded(self, tick_ms: Int = 1) -> Timeline {
@@ -82,9 +88,9 @@ pub fn Sample.shows(self, panel: Int, time: Int) -> Bool {
 
 pub fn Sample.has_picture(self, panel: Int, time: Int) -> Bool {
   @steps.any(step => match step {
-    :finish(number, start, length) => number == panel + 1 and start + length <= time
+    :finish(number, start, length, _) => number == panel + 1 and start + length <= time
     :cache(number) => number == panel + 1
-    :scroll(_, _) | :cut_off(_, _, _, _) => false
+    :scroll(_, _) | :cut_off(_, _, _, _, _) => false
   })
 }
 
@@ -126,15 +132,30 @@ pub fn pace_of_looks(looks: [Look], screen: Int) -> Int? {
   if pixels == 0 { none } else { divide_up(pixels * 1000, ms) }
 }
 
-pub fn Sample.speed(self, tick_ms: Int) -> Int? {
-  in_time = @steps.filter(step => step is :finish(_, start, length) and start + length <= @end())
+// The downloads that speed and latency go by, in ticks.
+fn Sample.counted(self) -> List<Attempt> {
+  in_time = @steps.filter(step => step is :finish(_, start, length, _) and start + length <= @end())
   counted = Sample { ..self, steps: if in_time.is_empty() { @steps } else { in_time } }
-  attempts =
-    counted.events().filter_map(event => if event is :download(sent) { some(sent) } else { none })
+  counted.events().filter_map(event => if event is :download(sent) { some(sent) } else { none })
+}
+
+pub fn Sample.speed(self, tick_ms: Int) -> Int? {
+  attempts = @counted()
   bytes = attempts.sum(sent => sent.bytes)
-  ticks = List.filled_by(40, time => time)
-  busy_ms = tick_ms * ticks.count(time => attempts.any(sent => sent.start <= time < sent.end))
-  if bytes == 0 { none } else { divide_up(bytes * 1000, max(busy_ms, 1)) }
+  busy_ticks = List.filled_by(40, time => time).count(time => {
+    attempts.any(sent => sent.start + sent.latency_ms <= time < sent.end)
+  })
+
+  if bytes == 0 { none } else { divide_up(bytes * 1000, max(busy_ticks * tick_ms, 1)) }
+}
+
+// The shortest wait for a first byte that's enough for half of the downloads.
+pub fn Sample.latency(self, tick_ms: Int) -> Int {
+  attempts = @counted()
+  var ticks = 0
+  while 2 * attempts.count(sent => sent.latency_ms <= ticks) < attempts.size { ticks += 1 }
+
+  ticks * tick_ms
 }
 
 // What a replayed reader does at one position, as NOTES.md describes it.

@@ -63,7 +63,7 @@ pub fn step_by_step(
       if on_screen.all(panel => has[panel]) { read_ms += 1 } else { wait_ms += 1 }
       for panel in wanted {
         if not is_busy and not has[panel] {
-          downloads.push(Download { panel, start: now, end: now, bytes: 0 })
+          downloads.push(Download { panel, start: now, end: now, bytes: 0, latency_ms: 0 })
           is_busy = true
         }
       }

@@ -8,7 +8,10 @@ pub const no_arrival = Int.max_value()
 // The screen stood at `top` from `from` until just before `to`.
 pub data Stay { top: Position, from: Size, to: Size } where from < to
 
-pub data Download { panel: PanelIndex, start: Size, end: Size, bytes: ByteCount }
+// It receives nothing for its first `latency_ms`.
+pub data Download { panel: PanelIndex, start: Size, end: Size, bytes: ByteCount, latency_ms: Time }
+
+pub fn Download.first_byte(self) -> Int { @start + @latency_ms }
 
 pub data Timeline {
   layout: Layout,
@@ -49,7 +52,13 @@ spec fn scroll_in(event: Event) -> Scroll? {
 
 spec fn download_in(event: Event) -> Download? {
   :download(sent) = event else return none
-  Download { panel: sent.panel, start: sent.start, end: sent.end, bytes: sent.bytes }
+  Download {
+    panel: sent.panel,
+    start: sent.start,
+    end: sent.end,
+    bytes: sent.bytes,
+    latency_ms: sent.latency_ms,
+  }
 }
 
 spec fn cached_in(event: Event) -> PanelIndex? {
@@ -94,6 +103,7 @@ pub fn from_events(take layout: Layout, events: [Event], end: Time) -> Timeline 
         start: sent.start,
         end: sent.end,
         bytes: sent.bytes,
+        latency_ms: sent.latency_ms,
       })
       :cached(panel) => cached.push(panel)
     }
