@@ -571,6 +571,16 @@ test "a wobble doesn't make a replayed reader outrun the downloads" {
 
 // ## First bytes
 
+// One number from each rule's line of COMPARE.
+fn field_under(rules: Str, name: Str) -> List<Int> {
+  answer_lines("COMPARE tower {rules}")[2..].map(line => {
+    line.words().filter_map(word => word.strip_prefix("{name}="))[0].to_int()
+      else panic("no number")
+  })
+}
+
+fn waits_under(rules: Str) -> List<Int> { field_under(rules, "wait_ms") }
+
 const slow_start_events = "download:1:0:1500:100000:1000 scroll:2000:1000 download:2:2000:5000:400000:3000 scroll:5500:2000 download:3:5500:7000:100000:6500"
 
 test "a session's speed leaves out its latency, which is reported beside it" {
@@ -579,6 +589,7 @@ test "a session's speed leaves out its latency, which is reported beside it" {
     lines = answer_lines("SESSION tower ann")
     expect lines[0] == "time total_ms=7500 wait_ms=6000"
     expect lines[2] == "speed bytes_per_s=200000 latency_ms=1000"
+    expect waits_under("visible panels:1") == [6000, 5000]
   })
 }
 
@@ -591,6 +602,7 @@ test "latency is the lower median, and a request that hangs doesn't change it" {
     lines = answer_lines("SESSION tower ann")
     expect lines[0] == "time total_ms=9000 wait_ms=5800"
     expect lines[2] == "speed bytes_per_s=100000 latency_ms=200"
+    expect waits_under("visible") == [5400]
   })
 }
 
@@ -749,10 +761,11 @@ fn as_recorded(sample: Sample) -> Measured {
 
 fn as_replayed(sample: Sample, rule: Rule) -> Measured { replay_resized(sample, sample, rule) }
 
-// The reader and the speed are the recording's, and the files are those of `resized`.
+// The reader and the connection are the recording's, and the files are those of `resized`.
 fn replay_resized(sample: Sample, resized: Sample, rule: Rule) -> Measured {
   speed = sample.speed(1) else panic("no speed")
-  (stays, downloads, wait_ms) = step_by_step(resized, sample.visits(1), speed, rule)
+  (stays, downloads, wait_ms) =
+    step_by_step(resized, sample.visits(1), speed, sample.latency(1), rule)
   Measured { wait_ms, used: usage.measure(Timeline { ..resized.recorded(), stays, downloads }) }
 }
 

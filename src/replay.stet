@@ -4,7 +4,7 @@
 part proofs/replay
 
 import ./estimates { Rate }
-import ./events { PanelIndex }
+import ./events { PanelIndex, Time }
 import ./layout { Layout, Span }
 import ./loading { Rule }
 import ./reader { Stop }
@@ -12,7 +12,7 @@ import ./timeline { Download, Stay, Timeline, is_unbroken }
 import ./waiting
 
 // What stays the same whichever rule is tried. A rule never gets to see this.
-pub data Script { stops: List<Stop>, cached: List<PanelIndex>, speed: Rate }
+pub data Script { stops: List<Stop>, cached: List<PanelIndex>, speed: Rate, latency_ms: Time }
 
 // Each stop keeps the panels that its screen shows, so a script is only right for some layouts.
 pub spec fn Script.fits(self, layout: Layout) -> Bool {
@@ -28,7 +28,8 @@ pub fn script_of(recorded: Timeline) -> Script? {
   }
 
   speed = try estimates.speed(recorded)
-  Script { stops: reader.stops(recorded), cached: Set.of(recorded.cached).keys(), speed }
+  cached = Set.of(recorded.cached).keys()
+  Script { stops: reader.stops(recorded), cached, speed, latency_ms: estimates.latency(recorded) }
 }
 
 // Once a whole picture has come by a session's end, no download that was cut off or ended later
@@ -185,6 +186,7 @@ pub fn run(script: Script, layout: Layout, rule: Rule) -> Outcome {
 // The app's connection. Its last download may still be under way.
 type Link {
   speed: Rate,
+  latency_ms: Time,
   unrequested: List<PanelIndex>,  // These are in order.
   downloads: List<Download> = [],
 }
@@ -206,7 +208,7 @@ fn Link.new(script: Script, layout: Layout) -> Link {
     if not is_cached[panel] { unrequested.push(panel) }
   }
 
-  Link { speed: script.speed, unrequested }
+  Link { speed: script.speed, latency_ms: script.latency_ms, unrequested }
 }
 
 spec fn Link.free_at(self) -> Int { @downloads.last()?.end else 0 }
@@ -270,9 +272,9 @@ fn Link.load(edit self, layout: Layout, wanted: Span, now: Size, until: Int) {
     @downloads.push(Download {
       panel,
       start,
-      end: start + (bytes * 1000).ceil_div(@speed),
+      end: start + @latency_ms + (bytes * 1000).ceil_div(@speed),
       bytes,
-      latency_ms: 0,
+      latency_ms: @latency_ms,
     })
   }
 }
@@ -291,7 +293,7 @@ fn Link.hang_up(take self, now: Size) -> List<Download> {
 
   var downloads = take @downloads
   if downloads.last() is some(last) and last.end > now {
-    bytes = (now - last.start) * @speed / 1000
+    bytes = max(now - last.first_byte(), 0) * @speed / 1000
     downloads[downloads.size - 1] = Download { ..last, end: now, bytes }
   }
 

@@ -26,25 +26,40 @@ test "loading ahead trades waiting for wasted data" {
   expect usage.measure(eager.timeline) == Usage { viewed: 1000, wasted: 1500 }
 }
 
+test "a download that's cut off has only the bytes that came after its latency" {
+  (end, wasted) = each((2499, 0), (2500, 0), (2502, 1), (3000, 250))
+  recorded = session("1000:500 1000:5000", 1000, "download:1:0:1750:500:750", end)
+  used = usage.measure(replayed_under(:all, recorded).timeline)
+  expect used == Usage { viewed: 500, wasted }
+}
+
 // ## Generated sessions
 
 // Every sample has a speed here, at which a byte takes from 1 to 5 ms.
-fn script_for(sample: Sample, slowness: Small) -> Script {
+data Network { slowness: Small, latency_ms: Lag }
+
+fn script_for(sample: Sample, network: Network) -> Script {
   recorded = sample.recorded()
-  Script { stops: reader.stops(recorded), cached: recorded.cached, speed: 1000 / slowness }
+  Script {
+    stops: reader.stops(recorded),
+    cached: recorded.cached,
+    speed: 1000 / network.slowness,
+    latency_ms: network.latency_ms,
+  }
 }
 
 fn check_against_model(sample: Sample, tick: Tick, script: Script, rule: Rule) {
   layout = sample.recorded().layout
   outcome = run(script, layout, rule)
-  (stays, downloads, wait_ms) = step_by_step(sample, sample.visits(tick.ms), script.speed, rule)
+  (stays, downloads, wait_ms) =
+    step_by_step(sample, sample.visits(tick.ms), script.speed, script.latency_ms, rule)
   expect outcome.timeline == Timeline { layout, stays, downloads, cached: script.cached }
   expect outcome.wait_ms == wait_ms
   expect outcome.wait_ms == waiting.total_ms(outcome.timeline)
 }
 
-test "a replay matches the model" (sample: Sample, slowness: Small, small: SmallRule) {
-  check_against_model(sample, :instant, script_for(sample, slowness), small.rule())
+test "a replay matches the model" (sample: Sample, network: Network, small: SmallRule) {
+  check_against_model(sample, :instant, script_for(sample, network), small.rule())
 }
 
 // These last five to ten seconds, so the window of a rule in seconds moves, and often begins just
@@ -57,6 +72,7 @@ test "a long session's replay matches the model" (
   script = script_of(sample.recorded(Tick.brief.ms))
   expect script.map(found => Int(found.speed)) == sample.speed(Tick.brief.ms)
   if script is some(found) {
+    expect found.latency_ms == sample.latency(Tick.brief.ms)
     for rule in [Rule.seconds(seconds), small.rule()] {
       check_against_model(sample, :brief, found, rule)
     }
@@ -73,12 +89,13 @@ fn requests_before(time: Int, outcome: Outcome) -> List<(Int, Int)> {
 test "until two readers part, a rule requests the same for both" (
   sample: Sample,
   other: Sample,
-  slowness: Small,
+  network: Network,
   small: SmallRule,
 ) {
   layout = sample.recorded().layout
-  first = script_for(sample, slowness)
-  future = script_for(Sample { ..other, panels: sample.panels, screen: sample.screen }, 1).stops
+  first = script_for(sample, network)
+  future =
+    script_for(Sample { ..other, panels: sample.panels, screen: sample.screen }, network).stops
   for at, stop in first.stops {
     last_shared = Stop { ..future[0], top: stop.top, visible: stop.visible }
     second = Script { ..first, stops: first.stops[..at] + [last_shared] + future[1..] }
@@ -91,10 +108,10 @@ test "until two readers part, a rule requests the same for both" (
 
 test "a session that loaded by a rule replays under it just as it was" (
   sample: Sample,
-  slowness: Small,
+  network: Network,
   small: SmallRule,
 ) {
-  script = script_for(sample, slowness)
+  script = script_for(sample, network)
   real = run(script, sample.recorded().layout, small.rule()).timeline
   again = run(Script { ..script, stops: reader.stops(real) }, real.layout, small.rule())
   expect again.timeline == real

@@ -18,7 +18,8 @@ test "each saving is what a smaller file would really have saved" (sample: Sampl
   rule = each(Rule.visible, Rule.panels(1), Rule.screens(1), Rule.seconds(1), Rule.all)
   (tick, speed) = each((Tick.instant, 300), (Tick.brief, 3))
   recorded = sample.recorded(tick.ms)
-  script = Script { stops: reader.stops(recorded), cached: recorded.cached, speed }
+  latency_ms = sample.latency(tick.ms)
+  script = Script { stops: reader.stops(recorded), cached: recorded.cached, speed, latency_ms }
   found = savings(script, recorded.layout, rule, 50)
   for panel in 0..5 {
     var panels = recorded.layout.panels

@@ -49,6 +49,7 @@ pub fn step_by_step(
   sample: Sample,
   visits: [Visit],
   speed: Int,
+  latency_ms: Int,
   rule: Rule,
 ) -> (List<Stay>, List<Download>, Int) {
   var has = List.filled_by(5, panel => sample.steps.has(:cache(panel + 1)))
@@ -63,7 +64,7 @@ pub fn step_by_step(
       if on_screen.all(panel => has[panel]) { read_ms += 1 } else { wait_ms += 1 }
       for panel in wanted {
         if not is_busy and not has[panel] {
-          downloads.push(Download { panel, start: now, end: now, bytes: 0, latency_ms: 0 })
+          downloads.push(Download { panel, start: now, end: now, bytes: 0, latency_ms })
           is_busy = true
         }
       }
@@ -74,7 +75,7 @@ pub fn step_by_step(
         edit download = downloads[downloads.size - 1]
         size = sample.bytes(download.panel)
         download.end = now
-        download.bytes = min((now - download.start) * speed / 1000, size)
+        download.bytes = min(max(now - download.start - latency_ms, 0) * speed / 1000, size)
         has[download.panel] = download.bytes == size
         is_busy = download.bytes < size
       }
