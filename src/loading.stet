@@ -24,6 +24,18 @@ pub Rule is Shown {
   }
 }
 
+pub type Places = Int where 1 <= it <= 16
+
+// A rule with its options. `places` is how many downloads may be under way at once.
+pub data Plan { rule: Rule, places: Places = 1 }
+
+pub Plan is Shown {
+  fn text(self) -> Text {
+    parallel = if @places == 1 { "" } else { "+parallel:{@places}" }
+    "{@rule}{parallel}"
+  }
+}
+
 // README.md's table of rules, for a panel that isn't above the screen.
 pub spec fn Rule.covers(self, layout: Layout, past: [Stay], top: Int, panel: Int) -> Bool {
   require 0 <= panel < layout.panels.size

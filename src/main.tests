@@ -2,9 +2,9 @@
 import tasks
 import server/scenarios { power_loss, start, write_bytes }
 import ./reports
-import ./loading { Rule }
+import ./loading { Plan }
 import ./samples { Sample, Small }
-import ./slow_replay { SmallRule, step_by_step }
+import ./slow_replay { SmallPlan, step_by_step }
 import ./timeline { Timeline }
 import ./usage
 
@@ -613,6 +613,28 @@ test "a session with no speed can still have a latency" {
   })
 }
 
+// ## Options
+
+test "with no latency to hide, fetching several at once only delays the first picture" {
+  with_server(() => {
+    upload_alone(readme_events)
+    expect answer_lines("COMPARE tower all all+parallel:2 all+parallel:3 all+parallel:1")[2..] == [
+      "all wait_ms=3000 median_wait_ms=3000 viewed_bytes=500000 wasted_bytes=100000 saved_ms=0 extra_wasted_bytes=0",
+      "all+parallel:2 wait_ms=4000 median_wait_ms=4000 viewed_bytes=500000 wasted_bytes=100000 saved_ms=-1000 extra_wasted_bytes=0",
+      "all+parallel:3 wait_ms=4001 median_wait_ms=4001 viewed_bytes=500000 wasted_bytes=100000 saved_ms=-1001 extra_wasted_bytes=0",
+      "all wait_ms=3000 median_wait_ms=3000 viewed_bytes=500000 wasted_bytes=100000 saved_ms=0 extra_wasted_bytes=0",
+    ]
+  })
+}
+
+test "fetching several at once hides latency" {
+  with_server(() => {
+    upload_alone(slow_start_events, 7500)
+    expect waits_under("panels:1 panels:1+parallel:2") == [5000, 3000]
+    expect answer_lines("SHRINK tower panels:1+parallel:2 50")[1..] == ["baseline wait_ms=3000"]
+  })
+}
+
 // ## Uploads in any order
 
 // One name begins the other, so that their rows lie side by side.
@@ -759,13 +781,13 @@ fn as_recorded(sample: Sample) -> Measured {
   Measured { wait_ms, used: usage.measure(sample.recorded()) }
 }
 
-fn as_replayed(sample: Sample, rule: Rule) -> Measured { replay_resized(sample, sample, rule) }
+fn as_replayed(sample: Sample, plan: Plan) -> Measured { replay_resized(sample, sample, plan) }
 
 // The reader and the connection are the recording's, and the files are those of `resized`.
-fn replay_resized(sample: Sample, resized: Sample, rule: Rule) -> Measured {
+fn replay_resized(sample: Sample, resized: Sample, plan: Plan) -> Measured {
   speed = sample.speed(1) else panic("no speed")
   (stays, downloads, wait_ms) =
-    step_by_step(resized, sample.visits(1), speed, sample.latency(1), rule)
+    step_by_step(resized, sample.visits(1), speed, sample.latency(1), plan)
   Measured { wait_ms, used: usage.measure(Timeline { ..resized.recorded(), stays, downloads }) }
 }
 
@@ -792,28 +814,28 @@ fn expected_session(sample: Sample) -> List<Text> {
   ]
 }
 
-fn expected_comparison(replayed: [Sample], rules: [Rule]) -> List<Text> {
-  first = replayed.map(sample => as_replayed(sample, rules[0]))
+fn expected_comparison(replayed: [Sample], plans: [Plan]) -> List<Text> {
+  first = replayed.map(sample => as_replayed(sample, plans[0]))
   var lines: List<Text> = ["recorded {total_fields(replayed.map(as_recorded))}"]
-  for rule in rules {
-    these = replayed.map(sample => as_replayed(sample, rule))
+  for plan in plans {
+    these = replayed.map(sample => as_replayed(sample, plan))
     saved_ms = total_wait(first) - total_wait(these)
     extra = total_waste(these) - total_waste(first)
-    lines.push("{rule} {total_fields(these)} saved_ms={saved_ms} extra_wasted_bytes={extra}")
+    lines.push("{plan} {total_fields(these)} saved_ms={saved_ms} extra_wasted_bytes={extra}")
   }
 
   lines
 }
 
 // Each panel is cut to 40% in turn.
-fn expected_ranking(replayed: [Sample], panels: [(Small, Small); 5], rule: Rule) -> List<Text> {
-  baseline = total_wait(replayed.map(sample => as_replayed(sample, rule)))
+fn expected_ranking(replayed: [Sample], panels: [(Small, Small); 5], plan: Plan) -> List<Text> {
+  baseline = total_wait(replayed.map(sample => as_replayed(sample, plan)))
   var ranked = List<(Int, Int, Text)>()
   for at, (_, bytes) in panels {
     var smaller = copy panels
     smaller[at].1 = (2 * bytes + 4) / 5
     trials =
-      replayed.map(sample => replay_resized(sample, Sample { ..sample, panels: smaller }, rule))
+      replayed.map(sample => replay_resized(sample, Sample { ..sample, panels: smaller }, plan))
     saved_ms = baseline - total_wait(trials)
     line = "shrink panel={at + 1} bytes={bytes} shrunk_bytes={smaller[at].1} saved_ms={saved_ms}"
     if saved_ms > 0 { ranked.push((-saved_ms, at, line)) }
@@ -833,8 +855,8 @@ type Ending = closed | closed_with_no_downloads | left_open
 
 test "every report agrees with the models" (
   sessions: [(Sample, Ending); 6],
-  first: SmallRule,
-  second: SmallRule,
+  first: SmallPlan,
+  second: SmallPlan,
 ) {
   with_server(() => {
     panels = sessions[0].0.panels
@@ -859,9 +881,9 @@ test "every report agrees with the models" (
     open = sessions.size - replayed.size - no_speed.size
     left_out = "open={open} no_speed={no_speed.size} no_speed_wait_ms={total_wait(no_speed)}"
     coverage: List<Text> = ["sessions replayed={replayed.size} {left_out}"]
-    expect answer_lines("COMPARE tower {first.rule()} {second.rule()}")
-      == coverage + expected_comparison(replayed, [first.rule(), second.rule()])
-    expect answer_lines("SHRINK tower {first.rule()} 40")
-      == coverage + expected_ranking(replayed, panels, first.rule())
+    expect answer_lines("COMPARE tower {first.plan()} {second.plan()}")
+      == coverage + expected_comparison(replayed, [first.plan(), second.plan()])
+    expect answer_lines("SHRINK tower {first.plan()} 40")
+      == coverage + expected_ranking(replayed, panels, first.plan())
   })
 }

@@ -1,7 +1,7 @@
 // Parses a line into a request. README.md describes the commands.
 import ./episode { Episode, FileSize, Height, Panel, max_panels }
 import ./events { Attempt, ByteCount, Event, PanelIndex, Position, Scroll, Time }
-import ./loading { Amount, Rule }
+import ./loading { Amount, Places, Plan, Rule }
 import ./names { Name, SessionId }
 import ./rejection { Rejection }
 import ./shrinking { Percent }
@@ -15,8 +15,8 @@ pub type Query =
   | episodes(after: Name?)
   | sessions(episode: Name, after: Name?)
   | session(id: SessionId)
-  | compare(episode: Name, rules: List<Rule>)
-  | shrink(episode: Name, rule: Rule, percent: Percent)
+  | compare(episode: Name, plans: List<Plan>)
+  | shrink(episode: Name, plan: Plan, percent: Percent)
 
 pub type Upload =
   | episode(name: Name, episode: Episode)
@@ -40,11 +40,11 @@ fn parse_query(words: [Str]) -> Query {
     ["SESSIONS", episode] => :sessions(parse_name(episode), none)
     ["SESSIONS", episode, after] => :sessions(parse_name(episode), parse_name(after))
     ["SESSION", episode, session] => :session(parse_id(episode, session))
-    ["COMPARE", episode] => :compare(parse_name(episode), usual_rules)
+    ["COMPARE", episode] => :compare(parse_name(episode), usual_rules.map(rule => Plan { rule }))
     ["COMPARE", episode, ..] if words.size - 2 <= max_rules =>
-      :compare(parse_name(episode), words[2..].map(word => parse_rule(word)))
+      :compare(parse_name(episode), words[2..].map(word => parse_plan(word)))
     ["SHRINK", episode, rule, percent] =>
-      :shrink(parse_name(episode), parse_rule(rule), parse_percent(percent))
+      :shrink(parse_name(episode), parse_plan(rule), parse_percent(percent))
     else => fail Rejection.args
   }
 }
@@ -84,6 +84,23 @@ fn parse_count(word: Str, least: Int) -> Size {
   if count < least { fail Rejection.bad_number }
   count
 }
+
+fn parse_plan(word: Str) -> Plan {
+  // A plus after a colon is a number's sign, as in `panels:+3`, and doesn't begin an option.
+  unsigned = word.replace(":+", ":")
+  parts = unsigned.split('+').list()
+  var places: Places? = none
+  for option in parts[1..] {
+    match option.split(':').list() {
+      ["parallel", count] if places is none => places = parse_places(count)
+      else => fail Rejection.bad_rule
+    }
+  }
+
+  Plan { rule: parse_rule(parts[0]), places: places else 1 }
+}
+
+fn parse_places(word: Str) -> Places { Places.of(parse_amount(word)) else fail Rejection.bad_rule }
 
 fn parse_rule(word: Str) -> Rule {
   match word.split(':').list() {

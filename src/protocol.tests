@@ -71,7 +71,29 @@ test "a number that's out of range is rejected" {
 
 expect parse("EVENTS e s 1") fails Rejection.args
 
-test "a rule reads back as it's printed" (rule: Rule) { expect parse_rule("{rule}") == rule }
+test "a rule reads back as it's printed" (plan: Plan) { expect parse_plan("{plan}") == plan }
+
+test "a rule's numbers may have a sign, as every number may" {
+  expect parse_plan("panels:+3") == Plan { rule: :panels(3) }
+  expect parse_plan("panels:+3+parallel:+16") == Plan { rule: :panels(3), places: 16 }
+}
+
+test "an option that's unknown, out of range or repeated is rejected" {
+  rule = each(
+    "all+parallel:0",
+    "all+parallel:17",
+    "all+parallel",
+    "all+parallel:2:2",
+    "all+parallel:2+parallel:2",
+    "all+parallel:1+parallel:1",
+    "all+",
+    "all+fast",
+    "+parallel:2",
+    "panels:++3",
+  )
+  expect parse("COMPARE e {rule}") fails Rejection.bad_rule
+  expect parse("SHRINK e {rule} 50") fails Rejection.bad_rule
+}
 
 test "a rule that's unknown or out of range is rejected" {
   rule = each("psychic", "all:1", "panels", "panels:0", "screens:1001", "seconds:1.5")
@@ -79,7 +101,8 @@ test "a rule that's unknown or out of range is rejected" {
 }
 
 test "up to 32 rules can be compared" {
-  expect parse("COMPARE e{" all".repeat(32)}") == :query(:compare("e", List.filled(32, Rule.all)))
+  expect parse("COMPARE e{" all".repeat(32)}")
+    == :query(:compare("e", List.filled(32, Plan { rule: :all })))
   expect parse("COMPARE e{" all".repeat(33)}") fails Rejection.args
 }
 

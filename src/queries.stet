@@ -5,7 +5,7 @@ import server/listener
 import server/marks
 import server/store
 import ./comparison { Comparison }
-import ./loading { Rule }
+import ./loading { Plan }
 import ./names { Name, SessionId }
 import ./protocol { Query }
 import ./rejection { Rejection }
@@ -25,26 +25,26 @@ pub fn answer(query: Query) -> List<Text> {
       page.map(listed => "{listed.name} {if listed.is_closed { "closed" } else { "open" }}")
     }
     :session(id) => study(id, recorded => reports.session(recorded))
-    :compare(episode, rules) => compare(episode, rules)
-    :shrink(episode, rule, percent) => shrink(episode, rule, percent)
+    :compare(episode, plans) => compare(episode, plans)
+    :shrink(episode, plan, percent) => shrink(episode, plan, percent)
   }
 }
 
-fn compare(episode: Name, rules: [Rule]) -> List<Text> {
-  var totals = Comparison(rules)
+fn compare(episode: Name, plans: [Plan]) -> List<Text> {
+  var totals = Comparison(plans)
   coverage = replay_each(
     episode,
-    (recorded, script) => comparison.costs(recorded, script, rules),
+    (recorded, script) => comparison.costs(recorded, script, plans),
     costs => totals.add(costs),
   )
   [coverage.line()] + totals.lines()
 }
 
-fn shrink(episode: Name, rule: Rule, percent: Percent) -> List<Text> {
+fn shrink(episode: Name, plan: Plan, percent: Percent) -> List<Text> {
   var ranking = Ranking(read_latest(state => state.episode(episode)), percent)
   coverage = replay_each(
     episode,
-    (recorded, script) => shrinking.savings(script, recorded.layout, rule, percent),
+    (recorded, script) => shrinking.savings(script, recorded.layout, plan, percent),
     savings => ranking.add(savings),
   )
   [coverage.line()] + ranking.lines()

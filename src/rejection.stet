@@ -8,7 +8,7 @@ pub type Rejection =
   | bad_panel   // A panel is malformed or out of range.
   | bad_number  // A height, a count, a time or a percentage is malformed or out of range.
   | bad_event   // An event is malformed or out of range.
-  | bad_rule    // A loading rule is unknown, or its amount is out of range.
+  | bad_rule    // A loading rule or an option is unknown or out of range, or an option is repeated.
   | missing     // There's no such episode or session.
   | mismatch    // An event names a panel that the episode lacks, or has more bytes than its panel.
   | gap         // An earlier batch of events hasn't arrived.

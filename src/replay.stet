@@ -1,12 +1,10 @@
-// Plays a session again under a loading rule. The app fetches one picture at a time at the
-// session's speed, always the topmost one that its rule wants, and finishes each one that it
-// begins.
-part proofs/replay
-
+// Plays a session again under a loading rule. Whenever the app has a free place, it begins the
+// topmost picture that its rule wants, and it finishes each one that it begins.
+import ./connection { Connection }
 import ./estimates { Rate }
 import ./events { PanelIndex, Time }
 import ./layout { Layout, Span }
-import ./loading { Rule }
+import ./loading { Places, Plan, Rule }
 import ./reader { Stop }
 import ./timeline { Download, Stay, Timeline, is_unbroken }
 import ./waiting
@@ -65,28 +63,39 @@ spec fn needs_no_foresight(download: Download, stays: [Stay], layout: Layout, ru
   }
 }
 
-// Whether the app has the panel or has asked for it by this time, or else is busy with a download
-// that began earlier or is higher up.
-spec fn is_in_line(panel: Int, time: Int, downloads: [Download], cached: [PanelIndex]) -> Bool {
-  lists(cached, panel) or any download in downloads {
-    download.start <= time
-      and (download.panel == panel
-        or (time < download.end and (download.start < time or download.panel < panel)))
-  }
+spec fn is_under_way(download: Download, time: Int) -> Bool {
+  download.start <= time < download.end
+}
+
+spec fn count_under_way(downloads: [Download], time: Int) -> Int {
+  downloads.count(download => is_under_way(download, time))
+}
+
+// Whether the app has the panel or is fetching it, or else has filled all of its places with
+// downloads that began earlier or are higher up.
+spec fn is_in_line(panel: Int, time: Int, replayed: Timeline, places: Places) -> Bool {
+  replayed.has_picture(panel, time)
+    or (any download in replayed.downloads {
+      download.panel == panel and is_under_way(download, time)
+    })
+    or (count_under_way(replayed.downloads, time) == places
+      and every download in replayed.downloads { download.start != time or download.panel < panel })
+}
+
+// Whether the rule wants the panel during this stay, going by the stays before it.
+spec fn is_wanted(panel: Int, at: Int, stays: [Stay], layout: Layout, rule: Rule) -> Bool {
+  0 <= at < stays.size
+    and 0 <= panel < layout.panels.size
+    and layout.edges[panel + 1] > stays[at].top
+    and rule.covers(layout, stays[..at], stays[at].top, panel)
 }
 
 // A rule could also use the future by passing over the panels that the reader won't get to.
-spec fn skips_nothing(
-  downloads: [Download],
-  cached: [PanelIndex],
-  stays: [Stay],
-  layout: Layout,
-  rule: Rule,
-) -> Bool {
-  every at, stay in stays {
-    every panel in 0..layout.panels.size {
-      if layout.edges[panel + 1] > stay.top and rule.covers(layout, stays[..at], stay.top, panel) {
-        every time in stay.from..stay.to { is_in_line(panel, time, downloads, cached) }
+spec fn skips_nothing(replayed: Timeline, plan: Plan) -> Bool {
+  every at, stay in replayed.stays {
+    every panel in 0..replayed.layout.panels.size {
+      if is_wanted(panel, at, replayed.stays, replayed.layout, plan.rule) {
+        every time in stay.from..stay.to { is_in_line(panel, time, replayed, plan.places) }
       }
     }
   }
@@ -94,208 +103,109 @@ spec fn skips_nothing(
 
 spec fn lists(panels: [PanelIndex], panel: Int) -> Bool { panels.any(each => each == panel) }
 
-// Each download is over before the next begins, and is of a panel that the app hasn't had.
-spec fn fetches_singly(downloads: [Download], cached: [PanelIndex]) -> Bool {
+// Each download is of a panel that the app hasn't had.
+spec fn repeats_nothing(downloads: [Download], cached: [PanelIndex]) -> Bool {
   every at, download in downloads {
-    not lists(cached, download.panel) and every before in 0..at {
-      downloads[before].end <= download.start and downloads[before].panel != download.panel
-    }
+    not lists(cached, download.panel)
+      and every before in 0..at { downloads[before].panel != download.panel }
   }
 }
 
-pub fn run(script: Script, layout: Layout, rule: Rule) -> Outcome {
+pub fn run(script: Script, layout: Layout, plan: Plan) -> Outcome {
   proved require script.fits(layout)
   claim is_unbroken(result.timeline.stays)
   claim result.timeline.stays.map(stay => stay.top) == script.stops.map(stop => stop.top)
   claim every download in result.timeline.downloads {
-    needs_no_foresight(download, result.timeline.stays, layout, rule)
+    needs_no_foresight(download, result.timeline.stays, layout, plan.rule)
   }
 
-  claim skips_nothing(result.timeline.downloads, script.cached, result.timeline.stays, layout, rule)
+  claim skips_nothing(result.timeline, plan)
 
   // The running total is just what measuring the replay would give.
   claim result.wait_ms == waiting.all_blank_ms(result.timeline)
   claim identical(result.timeline.layout, layout) and result.timeline.cached == script.cached
-  claim fetches_singly(result.timeline.downloads, script.cached)
-
-  var link = Link(script, layout), stays = List<Stay>(), wait_ms = 0
-  for stop in script.stops {
-    invariant is_unbroken(stays)
-    invariant every download in link.downloads { needs_no_foresight(download, stays, layout, rule) }
-    invariant link.is_sound(layout, script.cached)
-
-    // The stays so far are settled: their downloads have all begun, and their waiting is counted.
-    invariant skips_nothing(link.downloads, script.cached, stays, layout, rule)
-    invariant every download in link.downloads { download.start < (stays.last()?.to else 0) }
-    invariant wait_ms == waited(stays, link.downloads, script.cached, layout)
-
-    now = stays.last()?.to else 0
-    wanted = Span { first: stop.visible.first, end: rule.reach(layout, stays, stop.top) }
-    limit = if stop.patience_ms is some(patience) { now + patience } else { Int.max_value() }
-
-    spec earlier = link.downloads
-    spec before = link
-    link.load(layout, stop.visible, now, limit)
-    spec shown = link
-    blank_until = min(max(link.ready_time(stop.visible), now), limit)
-    leave = min(blank_until + stop.reading_ms, limit)
-    link.load(layout, wanted, now, leave)
-
-    wait_ms += blank_until - now
-    spec past = stays
-    stays.push(Stay { top: stop.top, from: now, to: leave })
-
-    // The rule was told just the earlier stays, and each new download began during this one.
-    prove every download in link.downloads[earlier.size..] {
-      now <= download.start < leave and wanted.first <= download.panel < wanted.end
-    }
-
-    proof one_more_stay(earlier, link.downloads, past, stays[past.size], layout, rule)
-    proof in_line_throughout(before, shown, link, script.cached, stop.visible, wanted, now, leave)
-    proof one_more_line(
-      earlier,
-      link.downloads,
-      script.cached,
-      past,
-      stays[past.size],
-      layout,
-      rule,
-    )
-
-    proof blank_while_loading(earlier, shown, script.cached, layout, stop, now, limit, blank_until)
-    proof one_more_wait(
-      earlier,
-      shown.downloads,
-      link.downloads,
-      script.cached,
-      layout,
-      past,
-      stays[past.size],
-      blank_until,
-    )
+  claim every time: Int {
+    count_under_way(result.timeline.downloads, time) <= plan.places
   }
 
-  spec begun = link.downloads
-  downloads = link.hang_up(stays.last()?.to else 0)
-  replayed = Timeline { layout, stays, downloads, cached: script.cached }
-  proof measured_alike(replayed, begun)
-  proof still_in_line(replayed, begun, rule)
+  claim repeats_nothing(result.timeline.downloads, script.cached)
+
+  var app = App(script, layout), stays = List<Stay>(), wait_ms = 0
+  for stop in script.stops {
+    from = app.now()
+    wanted = Span { first: stop.visible.first, end: plan.rule.reach(layout, stays, stop.top) }
+    limit = if stop.patience_ms is some(patience) { from + patience } else { Int.max_value() }
+
+    while app.now() < limit and app.lacks_any(stop.visible) {
+      app.load(layout, plan, wanted, limit)
+    }
+
+    wait_ms += app.now() - from
+    leave = min(app.now() + stop.reading_ms, limit)
+    while app.now() < leave { app.load(layout, plan, wanted, leave) }
+
+    stays.push(Stay { top: stop.top, from, to: leave })
+  }
+
+  // When the reader leaves, the downloads that are under way are cut off.
+  while not app.connection.transfers.is_empty() { app.end(0, layout) }
+
+  replayed = Timeline { layout, stays, downloads: app.downloads, cached: script.cached }
   Outcome { timeline: replayed, wait_ms }
 }
 
-// The app's connection. Its last download may still be under way.
-type Link {
-  speed: Rate,
-  latency_ms: Time,
-  unrequested: List<PanelIndex>,  // These are in order.
-  downloads: List<Download> = [],
+type App {
+  connection: Connection,
+  lacking: List<PanelIndex>,       // These are in order, and include those that are being fetched.
+  downloads: List<Download> = [],  // These have ended.
 }
 
-fn Link.new(script: Script, layout: Layout) -> Link {
-  claim result.downloads.is_empty() and result.is_sound(layout, script.cached)
-
+fn App.new(script: Script, layout: Layout) -> App {
   var is_cached = List.filled(layout.panels.size, false)
-  for at, panel in script.cached {
-    invariant every each, is_marked in is_cached { is_marked == lists(script.cached[..at], each) }
+  for panel in script.cached { is_cached[panel] = true }
 
-    is_cached[panel] = true
-  }
-
-  var unrequested = List<PanelIndex>()
+  var lacking = List<PanelIndex>()
   for panel in 0..layout.panels.size {
-    invariant is_rising(unrequested) and every each in unrequested { each < panel }
-
-    if not is_cached[panel] { unrequested.push(panel) }
+    if not is_cached[panel] { lacking.push(panel) }
   }
 
-  Link { speed: script.speed, latency_ms: script.latency_ms, unrequested }
+  App { connection: Connection(script.speed, script.latency_ms), lacking }
 }
 
-spec fn Link.free_at(self) -> Int { @downloads.last()?.end else 0 }
+fn App.now(self) -> Size { @connection.now }
 
-// Finds the topmost of these panels in `unrequested`.
-fn Link.find_unrequested(self, span: Span) -> Size? {
-  claim if result is some(at) {
-    at < @unrequested.size and span.first <= @unrequested[at] < span.end
-  }
+// Where this panel is in `lacking`, or would be.
+fn App.position_of(self, panel: Int) -> Size { @lacking.partition_point(each => each < panel) }
 
-  claim if is_rising(@unrequested) { (result is none) == @has_requested(span) }
-  claim if is_rising(@unrequested) and result is some(at) {
-    every panel in @unrequested { panel < span.first or panel >= @unrequested[at] }
-  }
-
-  at = @unrequested.partition_point(panel => panel < span.first)
-  if @unrequested.get(at) is some(panel) and panel < span.end { at } else { none }
+fn App.lacks_any(self, span: Span) -> Bool {
+  @lacking.get(@position_of(span.first)) is some(panel) and panel < span.end
 }
 
-// Begins as many of the wanted downloads as there's time to begin from `now` until before `until`.
-fn Link.load(edit self, layout: Layout, wanted: Span, now: Size, until: Int) {
-  claim @downloads.starts_with(old @downloads)
-  claim every download in @downloads[old @downloads.size..] {
-    now <= download.start < until and wanted.first <= download.panel < wanted.end
+// Fills the free places, and lets time pass until something changes, but not past `until`.
+fn App.load(edit self, layout: Layout, plan: Plan, wanted: Span, until: Int) {
+  @fill_places(layout, plan.places, wanted)
+  @connection.advance(until)
+  while @connection.transfers.find_where(transfer => transfer.is_complete()) is some(at) {
+    @end(at, layout)
   }
+}
 
-  claim every download in @downloads[old @downloads.size..] {
-    download.start < download.end <= @free_at()
-  }
-
-  claim every download in @downloads[old @downloads.size..] {
-    download.start >= (old self).free_at()
-  }
-
-  claim if is_rising(old @unrequested) { max(@free_at(), now) >= until or @has_requested(wanted) }
-  claim every cached: List<PanelIndex> {
-    if (old self).is_sound(layout, cached) { @is_sound(layout, cached) }
-  }
-
-  claim @is_busy(old @downloads.size, max((old self).free_at(), now))
-  claim every cached: List<PanelIndex> {
-    if (old self).is_sound(layout, cached) and wanted.end <= layout.panels.size {
-      @has_in_line(wanted, max((old self).free_at(), now), until, cached)
+fn App.fill_places(edit self, layout: Layout, places: Places, wanted: Span) {
+  if @connection.transfers.size >= places { return }
+  for at in @position_of(wanted.first)..@lacking.size {
+    panel = @lacking[at]
+    if panel >= wanted.end or @connection.transfers.size >= places { return }
+    if not @connection.transfers.any(transfer => transfer.panel == panel) {
+      @connection.begin(panel, layout.panels[panel].bytes)
     }
   }
-
-  loop {
-    invariant if is_rising(old @unrequested) { is_rising(@unrequested) }
-    invariant @is_busy(old @downloads.size, max((old self).free_at(), now))
-    invariant every cached: List<PanelIndex> {
-      if (old self).is_sound(layout, cached) and wanted.end <= layout.panels.size {
-        @is_sound(layout, cached)
-          and @has_in_line(wanted, max((old self).free_at(), now), @free_at(), cached)
-      }
-    }
-
-    start = max(@downloads.last()?.end else 0, now)
-    if start >= until { return }
-    panel = @unrequested.remove(@find_unrequested(wanted) else return)
-    bytes = layout.panels[panel].bytes
-    @downloads.push(Download {
-      panel,
-      start,
-      end: start + @latency_ms + (bytes * 1000).ceil_div(@speed),
-      bytes,
-      latency_ms: @latency_ms,
-    })
-  }
 }
 
-// When these panels will all have arrived, or some time in the past if they have. Call `load` for
-// them first. After that, the last download is the only one that they can be waiting for.
-fn Link.ready_time(self, span: Span) -> Int {
-  if @find_unrequested(span) is not none { return timeline.no_arrival }
-  if @downloads.last() is some(last) and span.first <= last.panel < span.end { last.end } else { 0 }
-}
-
-// When the reader leaves, a download that's under way is cut off, with the bytes that it has so
-// far.
-fn Link.hang_up(take self, now: Size) -> List<Download> {
-  claim is_cut_at(now, result, old @downloads)
-
-  var downloads = take @downloads
-  if downloads.last() is some(last) and last.end > now {
-    bytes = max(now - last.first_byte(), 0) * @speed / 1000
-    downloads[downloads.size - 1] = Download { ..last, end: now, bytes }
+fn App.end(edit self, at: Size, layout: Layout) {
+  download = @connection.end(at)
+  if download.bytes == layout.panels[download.panel].bytes {
+    @lacking.remove(@position_of(download.panel))
   }
 
-  downloads
+  @downloads.push(download)
 }

@@ -1,6 +1,6 @@
 import ./events { Attempt, Event, Time }
 import ./samples { Lag, Sample, Small, SmallTime, Tick, session }
-import ./slow_replay { SmallRule, step_by_step }
+import ./slow_replay { SmallPlan, as_begun, step_by_step }
 import ./usage { Usage }
 import ./waiting
 
@@ -9,7 +9,7 @@ import ./waiting
 fn replay_short_visit(rule: Rule) -> Outcome {
   sent = "download:1:0:1000:500 scroll:3000:1000 download:2:3000:4000:500"
   recorded = session("1000:500 1000:500 1000:500 1000:5000", 1000, sent, 6000)
-  run(script_of(recorded) else panic("no speed"), recorded.layout, rule)
+  run(script_of(recorded) else panic("no speed"), recorded.layout, Plan { rule })
 }
 
 test "loading ahead trades waiting for wasted data" {
@@ -29,7 +29,7 @@ test "loading ahead trades waiting for wasted data" {
 test "a download that's cut off has only the bytes that came after its latency" {
   (end, wasted) = each((2499, 0), (2500, 0), (2502, 1), (3000, 250))
   recorded = session("1000:500 1000:5000", 1000, "download:1:0:1750:500:750", end)
-  used = usage.measure(replayed_under(:all, recorded).timeline)
+  used = usage.measure(replayed_under(Plan { rule: :all }, recorded).timeline)
   expect used == Usage { viewed: 500, wasted }
 }
 
@@ -48,18 +48,19 @@ fn script_for(sample: Sample, network: Network) -> Script {
   }
 }
 
-fn check_against_model(sample: Sample, tick: Tick, script: Script, rule: Rule) {
+fn check_against_model(sample: Sample, tick: Tick, script: Script, plan: Plan) {
   layout = sample.recorded().layout
-  outcome = run(script, layout, rule)
+  outcome = run(script, layout, plan)
   (stays, downloads, wait_ms) =
-    step_by_step(sample, sample.visits(tick.ms), script.speed, script.latency_ms, rule)
-  expect outcome.timeline == Timeline { layout, stays, downloads, cached: script.cached }
+    step_by_step(sample, sample.visits(tick.ms), script.speed, script.latency_ms, plan)
+  expect Timeline { ..outcome.timeline, downloads: as_begun(outcome.timeline.downloads) }
+    == Timeline { layout, stays, downloads, cached: script.cached }
   expect outcome.wait_ms == wait_ms
   expect outcome.wait_ms == waiting.total_ms(outcome.timeline)
 }
 
-test "a replay matches the model" (sample: Sample, network: Network, small: SmallRule) {
-  check_against_model(sample, :instant, script_for(sample, network), small.rule())
+test "a replay matches the model" (sample: Sample, network: Network, small: SmallPlan) {
+  check_against_model(sample, :instant, script_for(sample, network), small.plan())
 }
 
 // These last five to ten seconds, so the window of a rule in seconds moves, and often begins just
@@ -67,20 +68,20 @@ test "a replay matches the model" (sample: Sample, network: Network, small: Smal
 test "a long session's replay matches the model" (
   sample: Sample,
   seconds: Small,
-  small: SmallRule,
+  small: SmallPlan,
 ) {
   script = script_of(sample.recorded(Tick.brief.ms))
   expect script.map(found => Int(found.speed)) == sample.speed(Tick.brief.ms)
   if script is some(found) {
     expect found.latency_ms == sample.latency(Tick.brief.ms)
-    for rule in [Rule.seconds(seconds), small.rule()] {
-      check_against_model(sample, :brief, found, rule)
+    for plan in [Plan { ..small.plan(), rule: :seconds(seconds) }, small.plan()] {
+      check_against_model(sample, :brief, found, plan)
     }
   }
 }
 
 fn requests_before(time: Int, outcome: Outcome) -> List<(Int, Int)> {
-  begun = outcome.timeline.downloads.filter(download => download.start < time)
+  begun = as_begun(outcome.timeline.downloads).filter(download => download.start < time)
   begun.map(download => (Int(download.panel), Int(download.start)))
 }
 
@@ -90,7 +91,7 @@ test "until two readers part, a rule requests the same for both" (
   sample: Sample,
   other: Sample,
   network: Network,
-  small: SmallRule,
+  small: SmallPlan,
 ) {
   layout = sample.recorded().layout
   first = script_for(sample, network)
@@ -99,8 +100,8 @@ test "until two readers part, a rule requests the same for both" (
   for at, stop in first.stops {
     last_shared = Stop { ..future[0], top: stop.top, visible: stop.visible }
     second = Script { ..first, stops: first.stops[..at] + [last_shared] + future[1..] }
-    one = run(first, layout, small.rule())
-    two = run(second, layout, small.rule())
+    one = run(first, layout, small.plan())
+    two = run(second, layout, small.plan())
     parting = min(one.timeline.stays[at].to, two.timeline.stays[at].to)
     expect requests_before(parting, one) == requests_before(parting, two)
   }
@@ -109,11 +110,11 @@ test "until two readers part, a rule requests the same for both" (
 test "a session that loaded by a rule replays under it just as it was" (
   sample: Sample,
   network: Network,
-  small: SmallRule,
+  small: SmallPlan,
 ) {
   script = script_for(sample, network)
-  real = run(script, sample.recorded().layout, small.rule()).timeline
-  again = run(Script { ..script, stops: reader.stops(real) }, real.layout, small.rule())
+  real = run(script, sample.recorded().layout, small.plan()).timeline
+  again = run(Script { ..script, stops: reader.stops(real) }, real.layout, small.plan())
   expect again.timeline == real
 }
 
@@ -136,7 +137,7 @@ test "once a picture has come, a download that's cut off or late only adds to th
   tick: Tick,
   first: (Small, SmallTime, Lag),
   strays: List<(Stray, Small, Time, Time, Bool)>,
-  small: SmallRule,
+  small: SmallPlan,
 ) {
   sample = Sample { ..drawn, steps: drawn.steps + [:finish(first.0, 0, first.1, first.2)] }
   clean = sample.recorded(tick.ms)
@@ -151,11 +152,11 @@ test "once a picture has come, a download that's cut off or late only adds to th
   expect usage.measure(noisy) == used
   expect estimates.speed(noisy) == estimates.speed(clean)
   expect estimates.latency(noisy) == estimates.latency(clean)
-  expect replayed_under(small.rule(), noisy) == replayed_under(small.rule(), clean)
+  expect replayed_under(small.plan(), noisy) == replayed_under(small.plan(), clean)
 }
 
-fn replayed_under(rule: Rule, recorded: Timeline) -> Outcome {
-  run(script_of(recorded) else panic("no speed"), recorded.layout, rule)
+fn replayed_under(plan: Plan, recorded: Timeline) -> Outcome {
+  run(script_of(recorded) else panic("no speed"), recorded.layout, plan)
 }
 
 test "a rule in seconds forgets a jump once it's out of the window" {
@@ -163,6 +164,7 @@ test "a rule in seconds forgets a jump once it's out of the window" {
   (pause_ms, requested) = each((1999, 8), (2000, 7), (2001, 7))
   sent = "download:1:0:0:1 scroll:1000:3000 scroll:{1000 + pause_ms}:3001"
   recorded = session("1000:1 ".repeat(12), 1000, "{sent} cached:1 cached:4 cached:5", 9000)
-  outcome = run(script_of(recorded) else panic("no speed"), recorded.layout, :seconds(2))
+  outcome =
+    run(script_of(recorded) else panic("no speed"), recorded.layout, Plan { rule: :seconds(2) })
   expect outcome.timeline.downloads.last()?.panel == requested - 1
 }

@@ -3,7 +3,7 @@
 // others.
 import ./episode { Episode, FileSize, Panel }
 import ./layout { Layout }
-import ./loading { Rule }
+import ./loading { Plan }
 import ./replay { Script }
 import ./waiting
 
@@ -29,37 +29,37 @@ fn with_shrunk(layout: Layout, panel: Size, percent: Percent) -> Layout {
 // One session's waiting under a rule, and how much less there'd be with each panel shrunk alone.
 pub data Savings { wait_ms: Int, by_panel: List<Int> }
 
-pub fn savings(script: Script, layout: Layout, rule: Rule, percent: Percent) -> Savings {
+pub fn savings(script: Script, layout: Layout, plan: Plan, percent: Percent) -> Savings {
   proved require script.fits(layout)
 
   // Each number is by the same measure as a recorded session's waiting.
-  claim result.wait_ms == waiting.all_blank_ms(replay.run(script, layout, rule).timeline)
+  claim result.wait_ms == waiting.all_blank_ms(replay.run(script, layout, plan).timeline)
   claim result.by_panel.size == layout.panels.size
   claim every panel, saved_ms in result.by_panel {
-    if replay.run(script, layout, rule).timeline.downloads
+    if replay.run(script, layout, plan).timeline.downloads
         .any(download => download.panel == panel) {
-      trial = replay.run(script, with_shrunk(layout, panel, percent), rule)
+      trial = replay.run(script, with_shrunk(layout, panel, percent), plan)
       saved_ms == result.wait_ms - waiting.all_blank_ms(trial.timeline)
     } else {
       saved_ms == 0
     }
   }
 
-  baseline = replay.run(script, layout, rule)
+  baseline = replay.run(script, layout, plan)
   var by_panel = List.filled(layout.panels.size, 0)
 
   // The size of a panel that was never requested makes no difference.
   for at, download in baseline.timeline.downloads {
     invariant every panel, saved_ms in by_panel {
       if baseline.timeline.downloads[..at].any(each => each.panel == panel) {
-        again = replay.run(script, with_shrunk(layout, panel, percent), rule)
+        again = replay.run(script, with_shrunk(layout, panel, percent), plan)
         saved_ms == baseline.wait_ms - waiting.all_blank_ms(again.timeline)
       } else {
         saved_ms == 0
       }
     }
 
-    trial = replay.run(script, with_shrunk(layout, download.panel, percent), rule)
+    trial = replay.run(script, with_shrunk(layout, download.panel, percent), plan)
     by_panel[download.panel] = baseline.wait_ms - trial.wait_ms
   }
 

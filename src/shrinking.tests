@@ -1,5 +1,6 @@
+import ./loading { Rule }
 import ./reader
-import ./samples { Sample, Tick, session }
+import ./samples { Sample, Small, Tick, session }
 import ./waiting
 
 expect shrunk_size(1001, 50) == 501 and shrunk_size(1, 1) == 1
@@ -8,23 +9,24 @@ test "a panel that the reader skips is worth shrinking if it holds up the next o
   sent = "cached:1 scroll:1000:2000 download:3:1000:1100:100"
   recorded = session("1000:100 1000:8000 1000:100", 1000, sent, 2000)
   script = replay.script_of(recorded) else panic("no speed")
-  expect savings(script, recorded.layout, :all, 50)
+  expect savings(script, recorded.layout, Plan { rule: :all }, 50)
     == Savings { wait_ms: 7100, by_panel: [0, 4000, 50] }
-  expect savings(script, recorded.layout, :visible, 50)
+  expect savings(script, recorded.layout, Plan { rule: :visible }, 50)
     == Savings { wait_ms: 100, by_panel: [0, 0, 50] }
 }
 
-test "each saving is what a smaller file would really have saved" (sample: Sample) {
+test "each saving is what a smaller file would really have saved" (sample: Sample, places: Small) {
   rule = each(Rule.visible, Rule.panels(1), Rule.screens(1), Rule.seconds(1), Rule.all)
+  plan = Plan { rule, places }
   (tick, speed) = each((Tick.instant, 300), (Tick.brief, 3))
   recorded = sample.recorded(tick.ms)
   latency_ms = sample.latency(tick.ms)
   script = Script { stops: reader.stops(recorded), cached: recorded.cached, speed, latency_ms }
-  found = savings(script, recorded.layout, rule, 50)
+  found = savings(script, recorded.layout, plan, 50)
   for panel in 0..5 {
     var panels = recorded.layout.panels
     panels[panel].bytes = (panels[panel].bytes + 1) / 2
-    trial = replay.run(script, Layout(Episode { panels }, sample.screen), rule)
+    trial = replay.run(script, Layout(Episode { panels }, sample.screen), plan)
     expect found.wait_ms - found.by_panel[panel] == waiting.total_ms(trial.timeline)
   }
 }

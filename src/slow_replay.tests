@@ -1,12 +1,12 @@
 // A model of a replay, for the other tests to compare with.
-import ./loading { Rule }
+import ./loading { Plan, Rule }
 import ./samples { Sample, Small, Visit }
 import ./timeline { Download, Stay }
 
 // A rule whose amount is small enough to matter in a sample.
-pub type SmallRule = visible | panels(Small) | screens(Small) | seconds(Small) | all
+type SmallRule = visible | panels(Small) | screens(Small) | seconds(Small) | all
 
-pub fn SmallRule.rule(self) -> Rule {
+fn SmallRule.rule(self) -> Rule {
   match self {
     :visible => :visible
     :panels(count) => :panels(count)
@@ -15,6 +15,11 @@ pub fn SmallRule.rule(self) -> Rule {
     :all => :all
   }
 }
+
+// A sample has five panels, so more places than that make no difference.
+pub data SmallPlan { rule: SmallRule, places: Small }
+
+pub fn SmallPlan.plan(self) -> Plan { Plan { rule: @rule.rule(), places: @places } }
 
 // The panels that have some row of pixels from `top` down to just above `bottom`.
 fn panels_between(sample: Sample, top: Int, bottom: Int) -> List<Int> {
@@ -43,6 +48,57 @@ fn wanted_panels(sample: Sample, rule: Rule, history: [Int], top: Int) -> List<I
   }
 }
 
+// A download that's under way, with the thousandths of a byte that it has received.
+data Fetch { panel: Int, start: Int, received: Int = 0 }
+
+// The app's downloads, which move on by one millisecond at a time.
+type Phone {
+  sample: Sample,
+  speed: Int,
+  latency_ms: Int,
+  has: List<Bool>,
+  fetches: List<Fetch> = [],
+  ended: List<Download> = [],
+  now: Int = 0,
+}
+
+fn Phone.begin_some(edit self, wanted: [Int], places: Int) {
+  for panel in wanted {
+    if @fetches.size < places and not @has[panel] and @fetches.all(fetch => fetch.panel != panel) {
+      @fetches.push(Fetch { panel, start: @now })
+    }
+  }
+}
+
+fn Phone.tick(edit self) {
+  receiving = @fetches.filter(fetch => @now - fetch.start >= @latency_ms).map(fetch => fetch.panel)
+  for edit fetch in @fetches {
+    if not receiving.has(fetch.panel) { continue }
+    fetch.received += @speed / receiving.size
+    if receiving.min() == fetch.panel { fetch.received += @speed % receiving.size }
+    @has[fetch.panel] = fetch.received >= 1000 * @sample.bytes(fetch.panel)
+  }
+
+  @now += 1
+  if receiving.any(panel => @has[panel]) {
+    @keep_only([0, 1, 2, 3, 4].filter(panel => not @has[panel]))
+  }
+}
+
+fn Phone.keep_only(edit self, panels: [Int]) {
+  for fetch in @fetches.filter(fetch => not panels.has(fetch.panel)) {
+    Fetch { panel, start, received } = fetch
+    bytes = if @has[panel] { @sample.bytes(panel) } else { received / 1000 }
+    @ended.push(Download { panel, start, end: @now, bytes, latency_ms: @latency_ms })
+  }
+
+  @fetches.retain(fetch => panels.has(fetch.panel))
+}
+
+pub fn as_begun(downloads: [Download]) -> List<Download> {
+  downloads.sorted_by(download => (download.start, download.panel))
+}
+
 // A slow model, which moves the reader and the connection on by one millisecond at a time. It calls
 // none of the program's code.
 pub fn step_by_step(
@@ -50,39 +106,26 @@ pub fn step_by_step(
   visits: [Visit],
   speed: Int,
   latency_ms: Int,
-  rule: Rule,
+  plan: Plan,
 ) -> (List<Stay>, List<Download>, Int) {
-  var has = List.filled_by(5, panel => sample.steps.has(:cache(panel + 1)))
-  var stays = List<Stay>(), downloads = List<Download>(), now = 0, wait_ms = 0
-  var history = List<Int>(), is_busy = false
+  has = List.filled_by(5, panel => sample.steps.has(:cache(panel + 1)))
+  var phone = Phone { sample, speed, latency_ms, has }
+  var stays = List<Stay>(), history = List<Int>(), wait_ms = 0
   for visit in visits {
-    from = now
+    from = phone.now
     on_screen = panels_between(sample, visit.top, visit.top + sample.screen)
-    wanted = wanted_panels(sample, rule, history, visit.top)
+    wanted = wanted_panels(sample, plan.rule, history, visit.top)
     var read_ms = 0
-    while read_ms < visit.reading_ms and visit.patience_ms != now - from {
-      if on_screen.all(panel => has[panel]) { read_ms += 1 } else { wait_ms += 1 }
-      for panel in wanted {
-        if not is_busy and not has[panel] {
-          downloads.push(Download { panel, start: now, end: now, bytes: 0, latency_ms })
-          is_busy = true
-        }
-      }
-
+    while read_ms < visit.reading_ms and visit.patience_ms != phone.now - from {
+      if on_screen.all(panel => phone.has[panel]) { read_ms += 1 } else { wait_ms += 1 }
+      phone.begin_some(wanted, plan.places)
+      phone.tick()
       history.push(visit.top)
-      now += 1
-      if is_busy {
-        edit download = downloads[downloads.size - 1]
-        size = sample.bytes(download.panel)
-        download.end = now
-        download.bytes = min(max(now - download.start - latency_ms, 0) * speed / 1000, size)
-        has[download.panel] = download.bytes == size
-        is_busy = download.bytes < size
-      }
     }
 
-    stays.push(Stay { top: visit.top, from, to: now })
+    stays.push(Stay { top: visit.top, from, to: phone.now })
   }
 
-  (stays, downloads, wait_ms)
+  phone.keep_only([])
+  (stays, as_begun(phone.ended), wait_ms)
 }
