@@ -18,6 +18,8 @@ pub spec fn Layout.shows(self, panel: Int, top: Int) -> Bool {
 // The panels from `first` up to `end`, not including `end`.
 pub data Span { first: Size, end: Size }
 
+pub fn Span.has(self, panel: Int) -> Bool { @first <= panel < @end }
+
 // Whether the span runs from the first panel that isn't above the screen to the first below it.
 pub spec fn Layout.shows_just(self, span: Span, top: Int) -> Bool {
   span.first <= span.end <= @panels.size and every panel in 0..@panels.size {

@@ -26,13 +26,18 @@ pub Rule is Shown {
 
 pub type Places = Int where 1 <= it <= 16
 
-// A rule with its options. `places` is how many downloads may be under way at once.
-pub data Plan { rule: Rule, places: Places = 1 }
+// A rule with its options.
+pub data Plan {
+  rule: Rule,
+  places: Places = 1,     // How many downloads may be under way at once.
+  cancels: Bool = false,  // Whether each scroll drops the downloads that the rule no longer wants.
+}
 
 pub Plan is Shown {
   fn text(self) -> Text {
     parallel = if @places == 1 { "" } else { "+parallel:{@places}" }
-    "{@rule}{parallel}"
+    cancel = if @cancels { "+cancel" } else { "" }
+    "{@rule}{parallel}{cancel}"
   }
 }
 

@@ -89,15 +89,16 @@ fn parse_plan(word: Str) -> Plan {
   // A plus after a colon is a number's sign, as in `panels:+3`, and doesn't begin an option.
   unsigned = word.replace(":+", ":")
   parts = unsigned.split('+').list()
-  var places: Places? = none
+  var places: Places? = none, cancels = false
   for option in parts[1..] {
     match option.split(':').list() {
       ["parallel", count] if places is none => places = parse_places(count)
+      ["cancel"] if not cancels => cancels = true
       else => fail Rejection.bad_rule
     }
   }
 
-  Plan { rule: parse_rule(parts[0]), places: places else 1 }
+  Plan { rule: parse_rule(parts[0]), places: places else 1, cancels }
 }
 
 fn parse_places(word: Str) -> Places { Places.of(parse_amount(word)) else fail Rejection.bad_rule }

@@ -73,6 +73,11 @@ expect parse("EVENTS e s 1") fails Rejection.args
 
 test "a rule reads back as it's printed" (plan: Plan) { expect parse_plan("{plan}") == plan }
 
+test "options may come in either order" {
+  plan = parse_plan(each("all+cancel+parallel:3", "all+parallel:3+cancel"))
+  expect "{plan}" == "all+parallel:3+cancel"
+}
+
 test "a rule's numbers may have a sign, as every number may" {
   expect parse_plan("panels:+3") == Plan { rule: :panels(3) }
   expect parse_plan("panels:+3+parallel:+16") == Plan { rule: :panels(3), places: 16 }
@@ -86,6 +91,11 @@ test "an option that's unknown, out of range or repeated is rejected" {
     "all+parallel:2:2",
     "all+parallel:2+parallel:2",
     "all+parallel:1+parallel:1",
+    "all+cancel+cancel",
+    "all+cancel+parallel:2+cancel",
+    "all+cancel:1",
+    "+cancel",
+    "all:+cancel",
     "all+",
     "all+fast",
     "+parallel:2",

@@ -1,5 +1,5 @@
 // Plays a session again under a loading rule. Whenever the app has a free place, it begins the
-// topmost picture that its rule wants, and it finishes each one that it begins.
+// topmost picture that its rule wants, and it finishes each one unless its plan is to cancel.
 import ./connection { Connection }
 import ./estimates { Rate }
 import ./events { PanelIndex, Time }
@@ -103,11 +103,34 @@ spec fn skips_nothing(replayed: Timeline, plan: Plan) -> Bool {
 
 spec fn lists(panels: [PanelIndex], panel: Int) -> Bool { panels.any(each => each == panel) }
 
-// Each download is of a panel that the app hasn't had.
-spec fn repeats_nothing(downloads: [Download], cached: [PanelIndex]) -> Bool {
-  every at, download in downloads {
-    not lists(cached, download.panel)
-      and every before in 0..at { downloads[before].panel != download.panel }
+spec fn is_whole(download: Download, layout: Layout) -> Bool {
+  layout.panels.get(download.panel)?.bytes == download.bytes
+}
+
+// No download is of a cached panel, and a panel is begun again only after it was dropped.
+spec fn repeats_nothing(replayed: Timeline, plan: Plan) -> Bool {
+  every at, download in replayed.downloads {
+    not lists(replayed.cached, download.panel) and every earlier in replayed.downloads[..at] {
+      if earlier.panel == download.panel {
+        plan.cancels and earlier.end <= download.start and not is_whole(earlier, replayed.layout)
+      }
+    }
+  }
+}
+
+// An app that cancels keeps just the downloads that its rule wants, going by the scrolling so far.
+// Nothing else is cut off before the reader leaves.
+spec fn drops_just_the_unwanted(replayed: Timeline, plan: Plan) -> Bool {
+  every at, stay in replayed.stays {
+    every download in replayed.downloads {
+      is_still_wanted = is_wanted(download.panel, at, replayed.stays, replayed.layout, plan.rule)
+      is_kept = download.start < stay.to and stay.from < download.end
+      is_cut_off = stay.from <= download.end < stay.to and not is_whole(download, replayed.layout)
+      (if is_kept and plan.cancels { is_still_wanted })
+        and if is_cut_off {
+          plan.cancels and download.end == stay.from and not is_still_wanted
+        }
+    }
   }
 }
 
@@ -128,7 +151,8 @@ pub fn run(script: Script, layout: Layout, plan: Plan) -> Outcome {
     count_under_way(result.timeline.downloads, time) <= plan.places
   }
 
-  claim repeats_nothing(result.timeline.downloads, script.cached)
+  claim repeats_nothing(result.timeline, plan)
+  claim drops_just_the_unwanted(result.timeline, plan)
 
   var app = App(script, layout), stays = List<Stay>(), wait_ms = 0
   for stop in script.stops {
@@ -136,6 +160,7 @@ pub fn run(script: Script, layout: Layout, plan: Plan) -> Outcome {
     wanted = Span { first: stop.visible.first, end: plan.rule.reach(layout, stays, stop.top) }
     limit = if stop.patience_ms is some(patience) { from + patience } else { Int.max_value() }
 
+    if plan.cancels { app.keep_only(wanted, layout) }
     while app.now() < limit and app.lacks_any(stop.visible) {
       app.load(layout, plan, wanted, limit)
     }
@@ -148,8 +173,7 @@ pub fn run(script: Script, layout: Layout, plan: Plan) -> Outcome {
   }
 
   // When the reader leaves, the downloads that are under way are cut off.
-  while not app.connection.transfers.is_empty() { app.end(0, layout) }
-
+  app.keep_only(Span { first: 0, end: 0 }, layout)
   replayed = Timeline { layout, stays, downloads: app.downloads, cached: script.cached }
   Outcome { timeline: replayed, wait_ms }
 }
@@ -198,6 +222,12 @@ fn App.fill_places(edit self, layout: Layout, places: Places, wanted: Span) {
     if not @connection.transfers.any(transfer => transfer.panel == panel) {
       @connection.begin(panel, layout.panels[panel].bytes)
     }
+  }
+}
+
+fn App.keep_only(edit self, wanted: Span, layout: Layout) {
+  while @connection.transfers.find_where(transfer => not wanted.has(transfer.panel)) is some(at) {
+    @end(at, layout)
   }
 }
 

@@ -33,6 +33,15 @@ test "a download that's cut off has only the bytes that came after its latency" 
   expect used == Usage { viewed: 500, wasted }
 }
 
+test "a download beyond the rule's reach is dropped too, and waits out the latency again" {
+  // A byte takes a millisecond, after a latency of 100. The reader goes down, back and down again.
+  sent = "cached:1 cached:2 download:1:0:200:100:100 scroll:50:1000 scroll:400:0 scroll:500:1000"
+  recorded = session("1000:100 1000:100 1000:300", 1000, sent, 2000)
+  downloads = replayed_under(Plan { rule: :panels(1), cancels: true }, recorded).timeline.downloads
+  expect downloads.map(each => (Int(each.start), Int(each.end), Int(each.bytes)))
+    == [(50, 400, 250), (500, 900, 300)]
+}
+
 // ## Generated sessions
 
 // Every sample has a speed here, at which a byte takes from 1 to 5 ms.
@@ -85,9 +94,13 @@ fn requests_before(time: Int, outcome: Outcome) -> List<(Int, Int)> {
   begun.map(download => (Int(download.panel), Int(download.start)))
 }
 
+fn ends_before(time: Int, outcome: Outcome) -> List<Download> {
+  as_begun(outcome.timeline.downloads).filter(download => download.end < time)
+}
+
 // The second reader is the same until they arrive at one stop, and then stays for another length of
 // time and goes elsewhere.
-test "until two readers part, a rule requests the same for both" (
+test "until two readers part, a rule begins and drops the same for both" (
   sample: Sample,
   other: Sample,
   network: Network,
@@ -104,6 +117,7 @@ test "until two readers part, a rule requests the same for both" (
     two = run(second, layout, small.plan())
     parting = min(one.timeline.stays[at].to, two.timeline.stays[at].to)
     expect requests_before(parting, one) == requests_before(parting, two)
+    expect ends_before(parting, one) == ends_before(parting, two)
   }
 }
 
@@ -116,6 +130,26 @@ test "a session that loaded by a rule replays under it just as it was" (
   real = run(script, sample.recorded().layout, small.plan()).timeline
   again = run(Script { ..script, stops: reader.stops(real) }, real.layout, small.plan())
   expect again.timeline == real
+}
+
+test "no stretch of a replay has too many downloads, or more bytes than its speed allows" (
+  sample: Sample,
+  network: Network,
+  small: SmallPlan,
+) {
+  script = script_for(sample, network)
+  downloads = run(script, sample.recorded().layout, small.plan()).timeline.downloads
+  for first in downloads {
+    under_way = downloads.filter(each => each.start <= first.start < each.end)
+    expect under_way.size <= small.places
+    expect under_way.count(each => each.panel == first.panel) == 1
+
+    from = first.start + network.latency_ms
+    for last in downloads {
+      within = downloads.filter(each => first.start <= each.start and each.end <= last.end)
+      expect 1000 * within.sum(each => each.bytes) <= script.speed * max(last.end - from, 0)
+    }
+  }
 }
 
 // A download that was cut off at any time of the day, or that ended after the session.

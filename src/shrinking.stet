@@ -48,8 +48,14 @@ pub fn savings(script: Script, layout: Layout, plan: Plan, percent: Percent) -> 
   baseline = replay.run(script, layout, plan)
   var by_panel = List.filled(layout.panels.size, 0)
 
-  // The size of a panel that was never requested makes no difference.
+  // The size of a panel that was never requested makes no difference. One that's dropped may be
+  // requested at every other scroll, and is still tried only once.
+  var is_tried = List.filled(layout.panels.size, false)
   for at, download in baseline.timeline.downloads {
+    invariant every panel, was_tried in is_tried {
+      was_tried == baseline.timeline.downloads[..at].any(each => each.panel == panel)
+    }
+
     invariant every panel, saved_ms in by_panel {
       if baseline.timeline.downloads[..at].any(each => each.panel == panel) {
         again = replay.run(script, with_shrunk(layout, panel, percent), plan)
@@ -59,6 +65,8 @@ pub fn savings(script: Script, layout: Layout, plan: Plan, percent: Percent) -> 
       }
     }
 
+    if is_tried[download.panel] { continue }
+    is_tried[download.panel] = true
     trial = replay.run(script, with_shrunk(layout, download.panel, percent), plan)
     by_panel[download.panel] = baseline.wait_ms - trial.wait_ms
   }

@@ -15,9 +15,13 @@ test "a panel that the reader skips is worth shrinking if it holds up the next o
     == Savings { wait_ms: 100, by_panel: [0, 0, 50] }
 }
 
-test "each saving is what a smaller file would really have saved" (sample: Sample, places: Small) {
+test "each saving is what a smaller file would really have saved" (
+  sample: Sample,
+  places: Small,
+  cancels: Bool,
+) {
   rule = each(Rule.visible, Rule.panels(1), Rule.screens(1), Rule.seconds(1), Rule.all)
-  plan = Plan { rule, places }
+  plan = Plan { rule, places, cancels }
   (tick, speed) = each((Tick.instant, 300), (Tick.brief, 3))
   recorded = sample.recorded(tick.ms)
   latency_ms = sample.latency(tick.ms)

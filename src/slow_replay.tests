@@ -17,9 +17,11 @@ fn SmallRule.rule(self) -> Rule {
 }
 
 // A sample has five panels, so more places than that make no difference.
-pub data SmallPlan { rule: SmallRule, places: Small }
+pub data SmallPlan { rule: SmallRule, places: Small, cancels: Bool }
 
-pub fn SmallPlan.plan(self) -> Plan { Plan { rule: @rule.rule(), places: @places } }
+pub fn SmallPlan.plan(self) -> Plan {
+  Plan { rule: @rule.rule(), places: @places, cancels: @cancels }
+}
 
 // The panels that have some row of pixels from `top` down to just above `bottom`.
 fn panels_between(sample: Sample, top: Int, bottom: Int) -> List<Int> {
@@ -115,6 +117,7 @@ pub fn step_by_step(
     from = phone.now
     on_screen = panels_between(sample, visit.top, visit.top + sample.screen)
     wanted = wanted_panels(sample, plan.rule, history, visit.top)
+    if plan.cancels { phone.keep_only(wanted) }
     var read_ms = 0
     while read_ms < visit.reading_ms and visit.patience_ms != phone.now - from {
       if on_screen.all(panel => phone.has[panel]) { read_ms += 1 } else { wait_ms += 1 }
