@@ -20,9 +20,9 @@ pub const options: listener.Options = listener.Options {
   shutdown_timeout: 4s,
   memory_per_connection: 16 * max_line_size,
 
-  // SHRINK can spend about ten seconds on the largest session, which is all that the default
-  // allows.
-  limits: tasks.Limits { cpu: :per_slice(2m) },
+  // The default is ten seconds. SHRINK can spend that on the largest session, and a minute and a
+  // half if each of its scrolls drops 16 downloads.
+  limits: tasks.Limits { cpu: :per_slice(15m) },
 }
 
 pub fn handle_connection(edit connection: listener.Connection, tokens: Tokens) {

@@ -115,6 +115,28 @@ def check_most_downloads_and_wobbles():
     assert publisher.ask("SHRINK shaky all 50")[2].endswith(" saved_ms=5")
 
 
+def check_most_dropped_downloads():
+    # Nothing has time to arrive, and every scroll drops all 16 downloads. Each has 62 bytes by then.
+    gateway, publisher = Client("gateway"), Client("publisher")
+    gateway.upload("EPISODE restless" + " 1:100000000" * 1000)
+    events = ["download:1:0:1000:99000:10"] + [f"scroll:{n * 20}:{n % 2 * 16}" for n in range(99_999)]
+    gateway.upload(f"CLOSE restless ann {gateway.upload_events('restless ann', 16, events)} 1999980")
+    assert publisher.ask("SESSION restless ann")[2] == "speed bytes_per_s=100000 latency_ms=10"
+    for line in publisher.ask("COMPARE restless" + " visible+parallel:16+cancel" * 32)[2:]:
+        assert line.split()[1:5:3] == ["wait_ms=1999980", f"wasted_bytes={99_999 * 16 * 62}"]
+    assert publisher.ask("SHRINK restless visible+parallel:16+cancel 1")[1:] == ["baseline wait_ms=1999980"]
+
+
+def check_most_first_bytes():
+    # The waits for a first byte are 0 to 99,999 ms, in a scrambled order, and the bytes all come in one second.
+    gateway, publisher = Client("gateway"), Client("publisher")
+    gateway.upload("EPISODE laggy 1000:1000")
+    events = [f"download:1:{n * 7919 % 100_000}:100999:1000:99999" for n in range(100_000)]
+    gateway.upload(f"CLOSE laggy ann {gateway.upload_events('laggy ann', 1000, events, per_batch=1000)} 101000")
+    assert publisher.ask("SESSION laggy ann")[2] == "speed bytes_per_s=100000000 latency_ms=49999"
+    assert publisher.ask("COMPARE laggy all+parallel:16")[2].startswith("all+parallel:16 wait_ms=50000 ")
+
+
 def check_longest_report():
     # The names have 128 bytes, and each scroll begins a new blank.
     gateway, publisher = Client("gateway"), Client("publisher")
@@ -196,6 +218,8 @@ try:
     check_largest_session()
     check_most_panels_on_screen()
     check_most_downloads_and_wobbles()
+    check_most_dropped_downloads()
+    check_most_first_bytes()
     check_longest_report()
     upload_many_sessions()
     server.kill()
