@@ -174,14 +174,14 @@ pub fn run(script: Script, layout: Layout, plan: Plan) -> Outcome {
 
   // When the reader leaves, the downloads that are under way are cut off.
   app.keep_only(Span { first: 0, end: 0 }, layout)
-  replayed = Timeline { layout, stays, downloads: app.downloads, cached: script.cached }
+  downloads = app.connection.into_ended()
+  replayed = Timeline { layout, stays, downloads, cached: script.cached }
   Outcome { timeline: replayed, wait_ms }
 }
 
 type App {
   connection: Connection,
-  lacking: List<PanelIndex>,       // These are in order, and include those that are being fetched.
-  downloads: List<Download> = [],  // These have ended.
+  lacking: List<PanelIndex>,  // These are in order, and include those that are being fetched.
 }
 
 fn App.new(script: Script, layout: Layout) -> App {
@@ -236,6 +236,4 @@ fn App.end(edit self, at: Size, layout: Layout) {
   if download.bytes == layout.panels[download.panel].bytes {
     @lacking.remove(@position_of(download.panel))
   }
-
-  @downloads.push(download)
 }
