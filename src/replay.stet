@@ -1,6 +1,8 @@
 // Plays a session again under a loading rule. Whenever the app has a free place, it begins the
 // topmost picture that its rule wants, and it finishes each one unless its plan is to cancel.
-import ./connection { Connection }
+part proofs/replay
+
+import ./connection { Connection, Transfer, are_same_requests, keeps_to_speed }
 import ./estimates { Rate }
 import ./events { PanelIndex, Time }
 import ./layout { Layout, Span }
@@ -108,11 +110,17 @@ spec fn is_whole(download: Download, layout: Layout) -> Bool {
 }
 
 // No download is of a cached panel, and a panel is begun again only after it was dropped.
-spec fn repeats_nothing(replayed: Timeline, plan: Plan) -> Bool {
-  every at, download in replayed.downloads {
-    not lists(replayed.cached, download.panel) and every earlier in replayed.downloads[..at] {
+spec fn repeats_nothing(
+  downloads: [Download],
+  cached: [PanelIndex],
+  layout: Layout,
+  plan: Plan,
+) -> Bool {
+  every at, download in downloads {
+    not lists(cached, download.panel) and every before in 0..at {
+      earlier = downloads[before]
       if earlier.panel == download.panel {
-        plan.cancels and earlier.end <= download.start and not is_whole(earlier, replayed.layout)
+        plan.cancels and earlier.end <= download.start and not is_whole(earlier, layout)
       }
     }
   }
@@ -151,89 +159,257 @@ pub fn run(script: Script, layout: Layout, plan: Plan) -> Outcome {
     count_under_way(result.timeline.downloads, time) <= plan.places
   }
 
-  claim repeats_nothing(result.timeline, plan)
+  claim repeats_nothing(result.timeline.downloads, script.cached, layout, plan)
   claim drops_just_the_unwanted(result.timeline, plan)
+  claim keeps_to_speed(result.timeline.downloads, script.speed)
+  claim every download in result.timeline.downloads {
+    download.end <= (result.timeline.stays.last()?.to else 0)
+      and download.latency_ms == script.latency_ms
+  }
 
-  var app = App(script, layout), stays = List<Stay>(), wait_ms = 0
-  for stop in script.stops {
+  var app = App(script, layout, plan), stays = List<Stay>(), wait_ms = 0
+  spec var spans = List<Span>()
+  for at, stop in script.stops {
+    invariant is_unbroken(stays) and app.connection.now == (stays.last()?.to else 0)
+    invariant stays.map(stay => stay.top) == script.stops[..at].map(each => each.top)
+    invariant app.is_sound(layout) and app.is_settled() and app.has_just_cut_off_nothing(layout)
+    invariant app.is_set_up(script, plan)
+    invariant are_wanted(spans, stays, layout, plan.rule) and app.has_followed(stays, spans, layout)
+    invariant wait_ms == app.waited(stays, layout)
+
+    spec before = app
     from = app.now()
     wanted = Span { first: stop.visible.first, end: plan.rule.reach(layout, stays, stop.top) }
-    limit = if stop.patience_ms is some(patience) { from + patience } else { Int.max_value() }
+    blank_ms = app.visit(stop, wanted, layout)
+    wait_ms += blank_ms
+    stay = Stay { top: stop.top, from, to: app.now() }
 
-    if plan.cancels { app.keep_only(wanted, layout) }
-    while app.now() < limit and app.lacks_any(stop.visible) {
-      app.load(layout, plan, wanted, limit)
-    }
-
-    wait_ms += app.now() - from
-    leave = min(app.now() + stop.reading_ms, limit)
-    while app.now() < leave { app.load(layout, plan, wanted, leave) }
-
-    stays.push(Stay { top: stop.top, from, to: leave })
+    proof one_more_span(spans, stays, wanted, stay, layout, plan.rule)
+    proof one_more_stay(before, app, stays, spans, stay, wanted, layout)
+    proof one_more_wait(before, app, stays, stay, blank_ms, layout)
+    stays.push(stay)
+    spec spans = spans + [wanted]
   }
 
   // When the reader leaves, the downloads that are under way are cut off.
+  spec leaving = app
   app.keep_only(Span { first: 0, end: 0 }, layout)
+  proof past_stands(leaving, app, stays, spans, layout)
+  spec left = app
   downloads = app.connection.into_ended()
   replayed = Timeline { layout, stays, downloads, cached: script.cached }
+  proof measured_alike(left, replayed)
+  proof never_too_many(left, replayed, spans)
+  proof begun_when_wanted(left, replayed, spans)
+  proof always_in_line(left, replayed, spans)
+  proof dropped_when_unwanted(left, replayed, spans)
   Outcome { timeline: replayed, wait_ms }
 }
 
 type App {
+  plan: Plan,
   connection: Connection,
   lacking: List<PanelIndex>,  // These are in order, and include those that are being fetched.
+  cached: ProofOnly<List<PanelIndex>>,
 }
 
-fn App.new(script: Script, layout: Layout) -> App {
+fn App.new(script: Script, layout: Layout, plan: Plan) -> App {
+  claim result.is_set_up(script, plan) and result.is_sound(layout) and result.connection.now == 0
+  claim result.connection.transfers.is_empty() and result.connection.ended.is_empty()
+
   var is_cached = List.filled(layout.panels.size, false)
-  for panel in script.cached { is_cached[panel] = true }
+  for at, panel in script.cached {
+    invariant every each, is_marked in is_cached { is_marked == lists(script.cached[..at], each) }
+
+    is_cached[panel] = true
+  }
 
   var lacking = List<PanelIndex>()
   for panel in 0..layout.panels.size {
+    invariant is_rising(lacking) and every each in lacking { each < panel }
+    invariant every each in 0..panel { lists(lacking, each) == not is_cached[each] }
+
     if not is_cached[panel] { lacking.push(panel) }
   }
 
-  App { connection: Connection(script.speed, script.latency_ms), lacking }
+  App {
+    plan,
+    connection: Connection(script.speed, script.latency_ms),
+    lacking,
+    cached: proof_only(script.cached),
+  }
 }
 
 fn App.now(self) -> Size { @connection.now }
 
+// Runs from the reader's scroll to this stop until they leave it. Returns how long they waited.
+fn App.visit(edit self, stop: Stop, wanted: Span, layout: Layout) -> Int {
+  proved require @is_sound(layout) and @is_settled() and @has_just_cut_off_nothing(layout)
+  proved require layout.shows_just(stop.visible, stop.top)
+  claim @is_sound(layout) and @is_settled() and @has_just_cut_off_nothing(layout)
+  claim @continues(old self, layout) and old @connection.now < @connection.now
+  claim 0 <= result <= @connection.now - old @connection.now
+  claim every time in old @connection.now..@connection.now { @follows_plan(time, wanted, layout) }
+  claim every time in old @connection.now..@connection.now {
+    @is_blank(stop.top, time, layout) == (time < old @connection.now + result)
+  }
+
+  from = @now()
+  limit = if stop.patience_ms is some(patience) { from + patience } else { Int.max_value() }
+  if @plan.cancels { @keep_only(wanted, layout) }
+  while @now() < limit and @lacks_any(stop.visible) {
+    invariant @is_sound(layout) and @is_settled() and @is_ready_for(wanted, layout)
+    invariant @continues(old self, layout) and @connection.now <= limit
+    invariant @connection.now == from or @has_just_cut_off_nothing(layout)
+    invariant every time in from..@connection.now { @follows_plan(time, wanted, layout) }
+    invariant every time in from..@connection.now { @is_blank(stop.top, time, layout) }
+
+    spec before = self
+    proof blank_if_lacking(before, stop, layout)
+    @load(wanted, limit, layout)
+    proof blank_as_before(before, self, stop.top, layout)
+  }
+
+  proof blank_if_lacking(self, stop, layout)
+  blank_until = @now()
+  leave = min(blank_until + stop.reading_ms, limit)
+  while @now() < leave {
+    invariant @is_sound(layout) and @is_settled() and @is_ready_for(wanted, layout)
+    invariant @continues(old self, layout) and blank_until <= @connection.now
+    invariant @connection.now == from or @has_just_cut_off_nothing(layout)
+    invariant every time in from..@connection.now { @follows_plan(time, wanted, layout) }
+    invariant every time in from..@connection.now {
+      @is_blank(stop.top, time, layout) == (time < blank_until)
+    }
+
+    invariant blank_until == limit or not @is_blank(stop.top, @connection.now, layout)
+
+    spec before = self
+    @load(wanted, leave, layout)
+    proof blank_as_before(before, self, stop.top, layout)
+  }
+
+  blank_until - from
+}
+
 // Where this panel is in `lacking`, or would be.
-fn App.position_of(self, panel: Int) -> Size { @lacking.partition_point(each => each < panel) }
+fn App.position_of(self, panel: Int) -> Size {
+  claim result <= @lacking.size
+  claim if is_rising(@lacking) {
+    every at, each in @lacking { (at < result) == (each < panel) }
+  }
+
+  @lacking.partition_point(each => each < panel)
+}
 
 fn App.lacks_any(self, span: Span) -> Bool {
+  claim if is_rising(@lacking) {
+    result == any panel in @lacking { span.has(panel) }
+  }
+
   @lacking.get(@position_of(span.first)) is some(panel) and panel < span.end
 }
 
 // Fills the free places, and lets time pass until something changes, but not past `until`.
-fn App.load(edit self, layout: Layout, plan: Plan, wanted: Span, until: Int) {
-  @fill_places(layout, plan.places, wanted)
+fn App.load(edit self, wanted: Span, until: Int, layout: Layout) {
+  proved require @is_sound(layout) and @is_settled() and @is_ready_for(wanted, layout)
+  proved require @connection.now < until
+  claim @is_sound(layout)
+    and @is_settled()
+    and @is_ready_for(wanted, layout)
+    and @has_just_cut_off_nothing(layout)
+  claim @continues(old self, layout) and old @connection.now < @connection.now <= until
+  claim every time in old @connection.now..@connection.now { @follows_plan(time, wanted, layout) }
+  claim every time in old @connection.now..@connection.now {
+    every panel: Int {
+      @has_come(panel, time, layout) == (old self).has_come(panel, old @connection.now, layout)
+    }
+  }
+
+  spec before = self
+  @fill_places(wanted, layout)
+  spec filled = self
   @connection.advance(until)
-  while @connection.transfers.find_where(transfer => transfer.is_complete()) is some(at) {
-    @end(at, layout)
+  spec advanced = self
+  proof filling_follows_plan(before, filled, wanted, layout)
+  proof advancing_changes_nothing(filled, advanced, layout)
+  @take_arrivals(layout)
+  prove every time in before.connection.now..@connection.now {
+    advanced.follows_plan(time, wanted, layout)
   }
 }
 
-fn App.fill_places(edit self, layout: Layout, places: Places, wanted: Span) {
-  if @connection.transfers.size >= places { return }
-  for at in @position_of(wanted.first)..@lacking.size {
+fn App.fill_places(edit self, wanted: Span, layout: Layout) {
+  proved require @is_sound(layout) and @is_settled() and @cuts_off_only_to_cancel(layout)
+  claim @is_sound(layout) and @adds_to(old self, wanted)
+  claim every panel in @lacking {
+    if wanted.has(panel) { @has_in_line(panel) }
+  }
+
+  if @connection.transfers.size >= @plan.places { return }
+  first = @position_of(wanted.first)
+  for at in first..@lacking.size {
+    invariant @is_sound(layout) and @adds_to(old self, wanted)
+    invariant every done in first..at {
+      any transfer in @connection.transfers { transfer.panel == @lacking[done] }
+    }
+
+    invariant every transfer in @connection.transfers {
+      transfer.start < @connection.now
+        or every rest in at..@lacking.size { transfer.panel < @lacking[rest] }
+    }
+
     panel = @lacking[at]
-    if panel >= wanted.end or @connection.transfers.size >= places { return }
+    if panel >= wanted.end or @connection.transfers.size >= @plan.places { return }
     if not @connection.transfers.any(transfer => transfer.panel == panel) {
+      spec before = self
       @connection.begin(panel, layout.panels[panel].bytes)
+      proof beginning_is_sound(before, self, panel, layout)
     }
   }
 }
 
+fn App.take_arrivals(edit self, layout: Layout) {
+  proved require @is_sound(layout)
+    and @has_just_begun_nothing()
+    and @has_just_cut_off_nothing(layout)
+  claim @is_sound(layout) and @is_settled() and @has_just_cut_off_nothing(layout)
+  claim @takes_from(old self, layout)
+
+  while @connection.transfers.find_where(transfer => transfer.is_complete()) is some(at) {
+    invariant @is_sound(layout) and @has_just_begun_nothing() and @has_just_cut_off_nothing(layout)
+    invariant @takes_from(old self, layout)
+
+    @end(at, layout)
+  }
+}
+
 fn App.keep_only(edit self, wanted: Span, layout: Layout) {
+  proved require @is_sound(layout) and @is_settled() and @has_just_cut_off_nothing(layout)
+  claim @is_sound(layout) and @is_settled() and @takes_from(old self, layout)
+  claim every transfer in @connection.transfers { wanted.has(transfer.panel) }
+  claim @has_just_cut_off_none_of(wanted, layout)
+
   while @connection.transfers.find_where(transfer => not wanted.has(transfer.panel)) is some(at) {
+    invariant @is_sound(layout) and @is_settled() and @takes_from(old self, layout)
+    invariant @has_just_cut_off_none_of(wanted, layout)
+
     @end(at, layout)
   }
 }
 
 fn App.end(edit self, at: Size, layout: Layout) {
+  proved require @is_sound(layout) and @has_just_begun_nothing() and at < @connection.transfers.size
+  claim @is_sound(layout) and @takes_from(old self, layout) and @ends(old self, at, layout)
+
+  spec before = self
   download = @connection.end(at)
   if download.bytes == layout.panels[download.panel].bytes {
-    @lacking.remove(@position_of(download.panel))
+    position = @position_of(download.panel)
+    proof removing_one(@lacking, position, download.panel)
+    @lacking.remove(position)
   }
+
+  proof ending_is_sound(before, self, at, layout)
+  proof ending_keeps_past(before, self, at, layout)
 }
