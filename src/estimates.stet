@@ -47,10 +47,27 @@ pub fn latency(timeline: Timeline) -> Time {
   median_latency(telling_downloads(timeline))
 }
 
-// Of an even number, this is the lower one.
 fn median_latency(downloads: [Download]) -> Time {
+  // It's the shortest wait that was enough for half of them, so the lower one of an even number.
+  claim if downloads.is_empty() {
+    result == 0
+  } else {
+    2 * downloads.count(each => each.latency_ms < result) < downloads.size
+      and downloads.size <= 2 * downloads.count(each => each.latency_ms <= result)
+  }
+
   if downloads.is_empty() { return 0 }
-  downloads.map(download => download.latency_ms).sorted()[(downloads.size - 1) / 2]
+  waits = downloads.map(download => download.latency_ms).sorted()
+  middle = (waits.size - 1) / 2
+  spec median = waits[middle]
+  prove waits == waits[..middle] + waits[middle..]
+    and waits == waits[..middle + 1] + waits[middle + 1..]
+  prove waits[middle..].count(ms => ms < median) == 0
+  prove waits[..middle + 1].count(ms => ms <= median) == middle + 1
+  prove waits.count(ms => ms < median) <= middle < waits.count(ms => ms <= median)
+  prove waits.count(ms => ms < median) == downloads.count(each => each.latency_ms < median)
+  prove waits.count(ms => ms <= median) == downloads.count(each => each.latency_ms <= median)
+  waits[middle]
 }
 
 fn throughput(downloads: [Download]) -> Rate? {

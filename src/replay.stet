@@ -24,6 +24,8 @@ pub fn script_of(recorded: Timeline) -> Script? {
   claim if result is some(script) { script.fits(recorded.layout) }
   claim if result is some(script) {
     script.stops == reader.stops(recorded)
+      and estimates.speed(recorded) == script.speed
+      and estimates.latency(recorded) == script.latency_ms
       and every panel: PanelIndex { script.cached.has(panel) == recorded.cached.has(panel) }
   }
 
