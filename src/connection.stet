@@ -52,6 +52,8 @@ pub type Connection {
       and transfer.received >= 0
       and (transfer.share == 0 or transfer.start + @latency_ms <= @now)
   }
+
+  // Counting the transfers' bytes too means that any of them can be ended at any time.
   claim every from: Int {
     1000 * bytes_between(@ended, from, @now) + received_since(@transfers, from - @latency_ms)
       <= @speed * max(@now - from, 0)
@@ -120,16 +122,9 @@ pub fn Connection.advance(edit self, until: Int) {
   if @shares_expire <= @now { @share_out() }
   ms = min(@shares_expire, until) - @now
   spec was = self
-  for at, edit transfer in @transfers {
-    invariant @transfers.size == was.transfers.size and every other, each in @transfers {
-      is_after(each, was.transfers[other], if other < at { ms } else { 0 })
-    }
-
-    transfer.received += transfer.share * ms
-  }
+  for edit transfer in @transfers { transfer.received += transfer.share * ms }
 
   proof time_passes(was, @transfers, ms)
-
   @now += ms
 }
 
@@ -149,17 +144,6 @@ fn Connection.share_out(edit self) {
   spec was = @transfers
   for at, edit transfer in @transfers {
     invariant @shares_expire > @now
-    invariant @transfers.size == was.size
-      and every other, each in @transfers { each == Transfer { ..was[other], share: each.share } }
-
-    invariant every other in 0..at {
-      @transfers[other].share
-        == if was[other].start > latest_start {
-          0
-        } else {
-          @speed / receiving + if topmost == other { @speed % receiving } else { 0 }
-        }
-    }
 
     if transfer.start > latest_start {
       transfer.share = 0
@@ -175,5 +159,4 @@ fn Connection.share_out(edit self) {
   }
 
   proof shares_fit(was, @transfers, latest_start, @speed, topmost)
-  proof same_received(was, @transfers)
 }

@@ -60,8 +60,6 @@ fn median_latency(downloads: [Download]) -> Time {
   waits = downloads.map(download => download.latency_ms).sorted()
   middle = (waits.size - 1) / 2
   spec median = waits[middle]
-  prove waits == waits[..middle] + waits[middle..]
-    and waits == waits[..middle + 1] + waits[middle + 1..]
   prove waits[middle..].count(ms => ms < median) == 0
   prove waits[..middle + 1].count(ms => ms <= median) == middle + 1
   prove waits.count(ms => ms < median) <= middle < waits.count(ms => ms <= median)

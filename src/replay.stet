@@ -157,25 +157,28 @@ pub fn run(script: Script, layout: Layout, plan: Plan) -> Outcome {
   // The running total is just what measuring the replay would give.
   claim result.wait_ms == waiting.all_blank_ms(result.timeline)
   claim identical(result.timeline.layout, layout) and result.timeline.cached == script.cached
+
+  // What's under way never exceeds the app's places, or together the session's speed.
   claim every time: Int {
     count_under_way(result.timeline.downloads, time) <= plan.places
   }
 
+  claim keeps_to_speed(result.timeline.downloads, script.speed)
+
   claim repeats_nothing(result.timeline.downloads, script.cached, layout, plan)
   claim drops_just_the_unwanted(result.timeline, plan)
-  claim keeps_to_speed(result.timeline.downloads, script.speed)
   claim every download in result.timeline.downloads {
-    download.end <= (result.timeline.stays.last()?.to else 0)
+    download.start < download.end <= (result.timeline.stays.last()?.to else 0)
       and download.latency_ms == script.latency_ms
   }
 
   var app = App(script, layout, plan), stays = List<Stay>(), wait_ms = 0
   spec var spans = List<Span>()
-  for at, stop in script.stops {
-    invariant is_unbroken(stays) and app.connection.now == (stays.last()?.to else 0)
-    invariant stays.map(stay => stay.top) == script.stops[..at].map(each => each.top)
-    invariant app.is_sound(layout) and app.is_settled() and app.has_just_cut_off_nothing(layout)
+  for stop in script.stops {
     invariant app.is_set_up(script, plan)
+
+    // The stays so far are settled: the app followed its plan in them, and their waiting is
+    // counted.
     invariant are_wanted(spans, stays, layout, plan.rule) and app.has_followed(stays, spans, layout)
     invariant wait_ms == app.waited(stays, layout)
 
@@ -186,7 +189,6 @@ pub fn run(script: Script, layout: Layout, plan: Plan) -> Outcome {
     wait_ms += blank_ms
     stay = Stay { top: stop.top, from, to: app.now() }
 
-    proof one_more_span(spans, stays, wanted, stay, layout, plan.rule)
     proof one_more_stay(before, app, stays, spans, stay, wanted, layout)
     proof one_more_wait(before, app, stays, stay, blank_ms, layout)
     stays.push(stay)
@@ -260,30 +262,22 @@ fn App.visit(edit self, stop: Stop, wanted: Span, layout: Layout) -> Int {
   limit = if stop.patience_ms is some(patience) { from + patience } else { Int.max_value() }
   if @plan.cancels { @keep_only(wanted, layout) }
   while @now() < limit and @lacks_any(stop.visible) {
-    invariant @is_sound(layout) and @is_settled() and @is_ready_for(wanted, layout)
-    invariant @continues(old self, layout) and @connection.now <= limit
-    invariant @connection.now == from or @has_just_cut_off_nothing(layout)
     invariant every time in from..@connection.now { @follows_plan(time, wanted, layout) }
     invariant every time in from..@connection.now { @is_blank(stop.top, time, layout) }
 
     spec before = self
     proof blank_if_lacking(before, stop, layout)
     @load(wanted, limit, layout)
-    proof blank_as_before(before, self, stop.top, layout)
   }
 
   proof blank_if_lacking(self, stop, layout)
   blank_until = @now()
   leave = min(blank_until + stop.reading_ms, limit)
   while @now() < leave {
-    invariant @is_sound(layout) and @is_settled() and @is_ready_for(wanted, layout)
     invariant @continues(old self, layout) and blank_until <= @connection.now
     invariant @connection.now == from or @has_just_cut_off_nothing(layout)
-    invariant every time in from..@connection.now { @follows_plan(time, wanted, layout) }
-    invariant every time in from..@connection.now {
-      @is_blank(stop.top, time, layout) == (time < blank_until)
-    }
 
+    // A picture never goes away, so the screen stays finished while the app loads ahead.
     invariant blank_until == limit or not @is_blank(stop.top, @connection.now, layout)
 
     spec before = self
@@ -336,9 +330,6 @@ fn App.load(edit self, wanted: Span, until: Int, layout: Layout) {
   proof filling_follows_plan(before, filled, wanted, layout)
   proof advancing_changes_nothing(filled, advanced, layout)
   @take_arrivals(layout)
-  prove every time in before.connection.now..@connection.now {
-    advanced.follows_plan(time, wanted, layout)
-  }
 }
 
 fn App.fill_places(edit self, wanted: Span, layout: Layout) {
@@ -351,11 +342,6 @@ fn App.fill_places(edit self, wanted: Span, layout: Layout) {
   if @connection.transfers.size >= @plan.places { return }
   first = @position_of(wanted.first)
   for at in first..@lacking.size {
-    invariant @is_sound(layout) and @adds_to(old self, wanted)
-    invariant every done in first..at {
-      any transfer in @connection.transfers { transfer.panel == @lacking[done] }
-    }
-
     invariant every transfer in @connection.transfers {
       transfer.start < @connection.now
         or every rest in at..@lacking.size { transfer.panel < @lacking[rest] }
@@ -364,9 +350,7 @@ fn App.fill_places(edit self, wanted: Span, layout: Layout) {
     panel = @lacking[at]
     if panel >= wanted.end or @connection.transfers.size >= @plan.places { return }
     if not @connection.transfers.any(transfer => transfer.panel == panel) {
-      spec before = self
       @connection.begin(panel, layout.panels[panel].bytes)
-      proof beginning_is_sound(before, self, panel, layout)
     }
   }
 }
@@ -379,13 +363,11 @@ fn App.take_arrivals(edit self, layout: Layout) {
   claim @takes_from(old self, layout)
 
   while @connection.transfers.find_where(transfer => transfer.is_complete()) is some(at) {
-    invariant @is_sound(layout) and @has_just_begun_nothing() and @has_just_cut_off_nothing(layout)
-    invariant @takes_from(old self, layout)
-
     @end(at, layout)
   }
 }
 
+// Drops the other downloads.
 fn App.keep_only(edit self, wanted: Span, layout: Layout) {
   proved require @is_sound(layout) and @is_settled() and @has_just_cut_off_nothing(layout)
   claim @is_sound(layout) and @is_settled() and @takes_from(old self, layout)
@@ -393,9 +375,6 @@ fn App.keep_only(edit self, wanted: Span, layout: Layout) {
   claim @has_just_cut_off_none_of(wanted, layout)
 
   while @connection.transfers.find_where(transfer => not wanted.has(transfer.panel)) is some(at) {
-    invariant @is_sound(layout) and @is_settled() and @takes_from(old self, layout)
-    invariant @has_just_cut_off_none_of(wanted, layout)
-
     @end(at, layout)
   }
 }
@@ -412,6 +391,5 @@ fn App.end(edit self, at: Size, layout: Layout) {
     @lacking.remove(position)
   }
 
-  proof ending_is_sound(before, self, at, layout)
   proof ending_keeps_past(before, self, at, layout)
 }

@@ -26,31 +26,8 @@ proof fn one_more_ended(was: Connection, at: Int, download: Download) {
       <= was.speed * max(was.now - from, 0)
   }
 
-  ended = was.ended + [download]
-  prove every from: Int {
-    1000 * bytes_between(ended, from, was.now)
-        + received_since(was.transfers.swap_removed(at), from - was.latency_ms)
-      <= was.speed * max(was.now - from, 0)
-  }
-
   prove every from: Int {
     received_since(was.transfers.swap_removed(at), from - was.latency_ms) >= 0
-  }
-
-  prove every from: Int, to: Int {
-    1000 * bytes_between(ended, from, to) <= was.speed * max(to - from, 0)
-  } by {
-    prove if to < was.now {
-      bytes_between(ended, from, to) == bytes_between(was.ended, from, to)
-    }
-
-    prove if to >= was.now {
-      bytes_between(ended, from, to) == bytes_between(ended, from, was.now)
-    }
-
-    prove if to >= was.now {
-      was.speed * max(was.now - from, 0) <= was.speed * max(to - from, 0)
-    }
   }
 }
 
@@ -85,21 +62,6 @@ proof fn time_passes(was: Connection, transfers: [Transfer], ms: Int) {
   } by {
     gain_is_bounded(was.transfers, transfers, ms, from - was.latency_ms)
     prove bytes_between(was.ended, from, was.now + ms) == bytes_between(was.ended, from, was.now)
-    prove was.transfers.sum(transfer => transfer.share) * ms <= was.speed * ms
-    cases from <= was.now
-  }
-
-  gain_is_bounded(was.transfers, transfers, ms, 0)
-}
-
-proof fn same_received(was: [Transfer], transfers: [Transfer]) {
-  require transfers.size == was.size
-  require every at, transfer in transfers {
-    transfer.start == was[at].start and transfer.received == was[at].received
-  }
-
-  claim every start: Int {
-    received_since(transfers, start) == received_since(was, start)
   }
 }
 

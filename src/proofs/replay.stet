@@ -69,13 +69,6 @@ spec fn App.is_alike_at(self, other: App, time: Int, layout: Layout) -> Bool {
   }
 }
 
-proof fn alike_follows_plan(before: App, app: App, time: Int, layout: Layout) {
-  require app.plan == before.plan and app.is_alike_at(before, time, layout)
-  claim every wanted: Span {
-    if before.follows_plan(time, wanted, layout) { app.follows_plan(time, wanted, layout) }
-  }
-}
-
 // Whether it's the same app, and nothing has changed about the time that had passed for `before`.
 spec fn App.continues(self, before: App, layout: Layout) -> Bool {
   @is_same_app(before)
@@ -205,21 +198,6 @@ spec fn App.has_in_line(self, panel: Int) -> Bool {
     })
 }
 
-proof fn beginning_is_sound(before: App, app: App, panel: PanelIndex, layout: Layout) {
-  require before.is_sound(layout) and app.is_same_app(before) and app.lacking == before.lacking
-  require app.connection.now == before.connection.now
-    and app.connection.ended == before.connection.ended
-  require before.connection.transfers.size < before.plan.places
-    and lists(before.lacking, panel)
-    and panel < layout.panels.size
-  require every transfer in before.connection.transfers { transfer.panel != panel }
-  require app.connection.transfers
-    == before.connection.transfers
-      + [Transfer { panel, size: layout.panels[panel].bytes, start: app.connection.now }]
-  require before.cuts_off_only_to_cancel(layout)
-  claim app.is_sound(layout)
-}
-
 proof fn filling_follows_plan(before: App, app: App, wanted: Span, layout: Layout) {
   require before.is_settled() and before.is_ready_for(wanted, layout)
   require app.is_sound(layout) and app.adds_to(before, wanted)
@@ -235,19 +213,6 @@ proof fn filling_follows_plan(before: App, app: App, wanted: Span, layout: Layou
   prove every time in 0..app.connection.now { app.is_alike_at(before, time, layout) } by {
     prove app.connection.transfers
       == before.connection.transfers + app.connection.transfers[before.connection.transfers.size..]
-    prove app.connection.transfers[before.connection.transfers.size..].count(
-      transfer => transfer.start <= time
-    ) == 0
-  }
-
-  prove app.keeps_past(before, app.connection.now, layout) by {
-    prove every time in 0..app.connection.now {
-      every span: Span {
-        if before.follows_plan(time, span, layout) { app.follows_plan(time, span, layout) }
-      }
-    } by {
-      alike_follows_plan(before, app, time, layout)
-    }
   }
 
   prove every time: Int {
@@ -255,9 +220,6 @@ proof fn filling_follows_plan(before: App, app: App, wanted: Span, layout: Layou
   } by {
     prove count_under_way(app.connection.ended, time) == 0
     prove app.places_taken(time) == app.connection.transfers.size
-    prove every panel: Int {
-      app.has_come(panel, time, layout) == app.has_come(panel, app.connection.now, layout)
-    }
   }
 }
 
@@ -269,19 +231,7 @@ proof fn advancing_changes_nothing(before: App, app: App, layout: Layout) {
   require are_same_requests(app.connection.transfers, before.connection.transfers)
   claim app.is_sound(layout) and app.keeps_past(before, app.connection.now, layout)
 
-  prove every panel: Int {
-    app.has_come(panel, app.connection.now, layout)
-      == before.has_come(panel, before.connection.now, layout)
-  }
-
   prove every time in 0..app.connection.now { app.is_alike_at(before, time, layout) }
-  prove every time in 0..app.connection.now {
-    every span: Span {
-      if before.follows_plan(time, span, layout) { app.follows_plan(time, span, layout) }
-    }
-  } by {
-    alike_follows_plan(before, app, time, layout)
-  }
 }
 
 // ## Ending downloads
@@ -321,51 +271,11 @@ proof fn removing_one(panels: [PanelIndex], at: Int, panel: Int) {
   }
 }
 
-proof fn ending_is_sound(before: App, app: App, at: Int, layout: Layout) {
-  require before.is_sound(layout)
-    and before.has_just_begun_nothing()
-    and app.ends(before, at, layout)
-  require is_rising(app.lacking) and every panel: Int {
-    lists(app.lacking, panel)
-      == (lists(before.lacking, panel)
-        and not (panel == before.connection.transfers[at].panel
-          and before.connection.transfers[at].is_complete()))
-  }
-
-  claim app.is_sound(layout)
-
-  prove every panel: Int {
-    app.has_come(panel, app.connection.now, layout)
-      == (before.has_come(panel, app.connection.now, layout)
-        or (panel == before.connection.transfers[at].panel
-          and before.connection.transfers[at].is_complete()))
-  }
-
-  prove app.knows_what_it_lacks(layout)
-  prove app.has_sound_transfers(layout)
-  prove repeats_nothing(app.connection.ended, app.cached, layout, app.plan)
-}
-
 proof fn ending_keeps_past(before: App, app: App, at: Int, layout: Layout) {
   require app.ends(before, at, layout)
   claim app.takes_from(before, layout)
 
-  prove every time in 0..app.connection.now { app.is_alike_at(before, time, layout) } by {
-    prove app.places_taken(time) == before.places_taken(time)
-    prove every panel: Int {
-      app.is_fetching(panel, time) == before.is_fetching(panel, time)
-    }
-
-    prove every panel: Int { app.begins(panel, time) == before.begins(panel, time) }
-  }
-
-  prove every time in 0..app.connection.now {
-    every span: Span {
-      if before.follows_plan(time, span, layout) { app.follows_plan(time, span, layout) }
-    }
-  } by {
-    alike_follows_plan(before, app, time, layout)
-  }
+  prove every time in 0..app.connection.now { app.is_alike_at(before, time, layout) }
 }
 
 // ## Waiting
@@ -376,13 +286,10 @@ proof fn blank_if_lacking(app: App, stop: Stop, layout: Layout) {
   claim app.is_blank(stop.top, app.connection.now, layout)
     == any panel in app.lacking { stop.visible.has(panel) }
 
-  prove app.knows_what_it_lacks(layout)
   prove every panel in app.lacking {
     if stop.visible.has(panel) {
       layout.shows(panel, stop.top) and not app.has_come(panel, app.connection.now, layout)
     }
-  } by {
-    prove lists(app.lacking, panel)
   }
 }
 
@@ -401,12 +308,6 @@ proof fn blank_as_before(before: App, app: App, top: Int, layout: Layout) {
 
   claim if app.is_blank(top, app.connection.now, layout) {
     before.is_blank(top, before.connection.now, layout)
-  }
-
-  prove every panel: Int {
-    if app.has_come(panel, before.connection.now, layout) {
-      app.has_come(panel, app.connection.now, layout)
-    }
   }
 }
 
@@ -483,25 +384,6 @@ spec fn App.has_followed(self, stays: [Stay], spans: [Span], layout: Layout) -> 
   }
 }
 
-proof fn one_more_span(
-  spans: [Span],
-  past: [Stay],
-  wanted: Span,
-  stay: Stay,
-  layout: Layout,
-  rule: Rule,
-) {
-  require are_wanted(spans, past, layout, rule)
-  require every panel in 0..layout.panels.size {
-    wanted.has(panel)
-      == (layout.edges[panel + 1] > stay.top and rule.covers(layout, past, stay.top, panel))
-  }
-
-  claim are_wanted(spans + [wanted], past + [stay], layout, rule)
-
-  prove every at in 0..=past.size { (past + [stay])[..at] == past[..at] }
-}
-
 proof fn past_stands(before: App, app: App, stays: [Stay], spans: [Span], layout: Layout) {
   require is_unbroken(stays)
     and before.connection.now == (stays.last()?.to else 0)
@@ -510,7 +392,6 @@ proof fn past_stands(before: App, app: App, stays: [Stay], spans: [Span], layout
   claim app.has_followed(stays, spans, layout)
     and app.waited(stays, layout) == before.waited(stays, layout)
 
-  stays_end_in_order(stays)
   waiting_stands(before, app, stays, layout)
 }
 
@@ -529,8 +410,6 @@ proof fn one_more_stay(
   require before.has_followed(past, spans, layout)
   require every time in stay.from..stay.to { app.follows_plan(time, wanted, layout) }
   claim app.has_followed(past + [stay], spans + [wanted], layout)
-
-  past_stands(before, app, past, spans, layout)
 }
 
 // ## The finished replay
@@ -562,10 +441,6 @@ proof fn measured_alike(app: App, replayed: Timeline) {
 
   prove every stay in replayed.stays {
     waiting.blank_ms(replayed, stay) == app.waited_in(stay, replayed.layout)
-  } by {
-    prove every time in stay.from..stay.to {
-      waiting.is_blank(replayed, stay.top, time) == app.is_blank(stay.top, time, replayed.layout)
-    }
   }
 }
 
@@ -580,11 +455,7 @@ proof fn some_stay_has(stays: [Stay], time: Int) {
 proof fn never_too_many(app: App, replayed: Timeline, spans: [Span]) {
   require app.has_replayed(replayed, spans)
   claim every time: Int { count_under_way(replayed.downloads, time) <= app.plan.places } by {
-    if 0 <= time < app.connection.now {
-      some_stay_has(replayed.stays, time)
-    } else {
-      prove count_under_way(replayed.downloads, time) == 0
-    }
+    if 0 <= time < app.connection.now { some_stay_has(replayed.stays, time) }
   }
 }
 
@@ -608,7 +479,6 @@ proof fn in_line_at(app: App, replayed: Timeline, wanted: Span, panel: Int, time
   require 0 <= panel < replayed.layout.panels.size and wanted.has(panel)
   claim is_in_line(panel, time, replayed, app.plan.places)
 
-  prove replayed.has_picture(panel, time) == app.has_come(panel, time, replayed.layout)
   prove every download in replayed.downloads { app.begins(download.panel, download.start) }
 }
 
@@ -652,6 +522,5 @@ proof fn dropped_when_unwanted(app: App, replayed: Timeline, spans: [Span]) {
   } by {
     prove app.follows_plan(download.end, spans[at], replayed.layout)
       and app.cuts_off(download.panel, download.end, replayed.layout)
-    prove app.plan.cancels and not spans[at].has(download.panel)
   }
 }
