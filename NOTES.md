@@ -1,7 +1,7 @@
 # Notes
 
 ## Open questions
-None.
+- **Should a download whose first byte is at its end count toward speed?** Here it adds its bytes and no time. So if a gateway gives END for a first byte that it doesn't know, `download:1:0:1000:100000:1000` alone means 100,000,000 bytes a second, and SHRINK finds almost nothing to save. Such downloads could count toward latency only.
 
 ## What must always hold
 1. A slow download counts as waiting only while its panel is on screen.
@@ -32,7 +32,7 @@ None.
 - A replayed download takes a place, but receives nothing, until the latency has passed. In each millisecond, those that are receiving share the speed equally, in whole bytes a second, and the topmost of them gets any remainder. A picture arrives at the end of the millisecond that completes it, and the rest of its share of that millisecond is lost.
 - With `+cancel`, each scroll drops the downloads whose panels the rule no longer wants, above the screen or beyond its reach, and frees their places at once. A picture that arrives just as the reader scrolls is kept. A dropped panel that's wanted again begins from nothing, latency and all. Without `+cancel`, the app finishes what it began.
 - A replay's end cuts off every download that's under way. The bytes so far of one that's dropped or cut off are rounded down, and wasted.
-- A rule's options may come in either order, and each at most once. Reports print `parallel` first, and leave out `+parallel:1`. A plus just after a colon is a number's sign, so `panels:+3` is `panels:3`.
+- A rule's options may come in either order, and each at most once. Reports print `parallel` first, and leave out `+parallel:1`. A plus just after a colon is a number's sign, so `panels:+3` is `panels:3`, and `+parallel:+2` is `+parallel:2`.
 - COMPARE and SHRINK list an episode's sessions first, and cover those that were closed by then, however long they take.
 - A report runs to its end, even if the publisher hangs up.
 - COMPARE with no rules compares `visible`, `panels:1`, `panels:3`, `screens:5`, `seconds:10` and `all`. Its `recorded` line covers only the replayed sessions, and the median of an even number is the lower one.
