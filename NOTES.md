@@ -1,7 +1,7 @@
 # Notes
 
 ## Open questions
-- **Should a download whose first byte is at its end count toward speed?** Here it adds its bytes and no time. So if a gateway gives END for a first byte that it doesn't know, `download:1:0:1000:100000:1000` alone means 100,000,000 bytes a second, and SHRINK finds almost nothing to save. Such downloads could count toward latency only.
+- **Is the pace so far what `pace:N` should go by?** The ticket says "the reader's pace". The one that SESSION prints comes from the whole session, so using it would show a rule future scrolling, against rule 3. So `pace:N` goes by the pace up to each scroll, and always begins at one screen. The ticket's cases come out the same either way. An app that remembers a reader's pace from earlier episodes could do better than this replay.
 
 ## What must always hold
 1. A slow download counts as waiting only while its panel is on screen.
@@ -12,6 +12,7 @@
 6. Only a gateway can add data, and only the publisher can read it.
 7. Once a session has downloaded a whole picture by its end, no download that was cut off or ended after the session changes its speed, its latency, or any replay of it.
 8. A replayed app never has more downloads under way than its `+parallel:N` allows, nor two of one panel, and together they never receive faster than the session's speed.
+9. `pace:N` never reaches less than one screen ahead.
 
 ## Other rules
 - There are two roles: a gateway's token can only send, and the publisher's can only read. Gateways are the publisher's own and trusted. So one may add to or close any open session, and may learn from a refusal that a name is in use, or whether a guess matches what's saved.
@@ -21,13 +22,14 @@
 - A blank names the missing panel that arrived last, or the topmost of several that tie.
 - A picture's bytes are viewed once, if it's on screen for a millisecond after it has arrived. Downloads that were cut off, repeated or of a cached panel are wasted. Parts aren't joined, so an app reports a resumed download as one.
 - A download's first byte is from its start to its end. Leaving it off is the same event as giving the start, also in a batch that's sent again.
-- Speed goes by the downloads that brought their whole picture and ended no later than the session did, including repeats and those of a cached panel. If a session has none, all of its downloads count. It's their bytes over the time in which any of them was running, each from its first byte, and is rounded up to a whole byte a second.
+- Speed goes by the downloads that brought their whole picture and ended no later than the session did, including repeats and those of a cached panel. If a session has none, all of its downloads count. It's their bytes over the time in which any of them was running, each from its first byte, and is rounded up to a whole byte a second. One whose first byte is at its end adds its bytes, and no time.
 - Latency is the median time from start to first byte of those same downloads, the lower one of an even number, or 0 with none. SESSION gives it unless it's 0, even if the speed is `unknown`.
 - A download that's left out of speed is still counted as wasted, with all the bytes that it reports, even if it ended after the session did.
 - Pace is the pixels scrolled down over the time spent on finished screens, and is `unknown` with no pixels. A look that ends in a move back of at most a tenth of the screen's height adds its time, and no pixels. Larger moves back, jumps of over a screen, screens that stayed blank and looks of over 30 seconds are left out. Each move back is judged alone, and the flick after a break counts.
 - A replayed reader visits the same positions, waits at each until its pictures arrive, and then reads for as long as they really did.
 - Where a reader left a screen that was still blank, a replay has them read what they next scrolled past, up to one screen, at their pace. They never stay longer than they really did, even if it's still blank, and with no pace they stay just that long.
 - A rule's reach is worked out at each scroll, and holds until the next. So `seconds:N` doesn't reach less far while the reader pauses.
+- `pace:N` goes by the pace that its own app could measure: that of the replay so far, including the look that this scroll ends. So it leaves out the replay's blanks, and not the recording's. The pace is rounded up before it's multiplied by N.
 - A replayed app keeps its cached panels, and never looks above the screen. Whenever it has fewer downloads under way than `+parallel:N` allows, it begins the topmost panel that it wants, lacks and isn't already fetching.
 - A replayed download takes a place, but receives nothing, until the latency has passed. In each millisecond, those that are receiving share the speed equally, in whole bytes a second, and the topmost of them gets any remainder. A picture arrives at the end of the millisecond that completes it, and the rest of its share of that millisecond is lost.
 - With `+cancel`, each scroll drops the downloads whose panels the rule no longer wants, above the screen or beyond its reach, and frees their places at once. A picture that arrives just as the reader scrolls is kept. A dropped panel that's wanted again begins from nothing, latency and all. Without `+cancel`, the app finishes what it began.
