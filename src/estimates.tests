@@ -34,6 +34,10 @@ test "a download counts toward speed only from its first byte" {
   expect speed(recorded("download:1:0:3000:1000:2000 download:2:100:1500:3000:500")) == 2000
 }
 
+test "a download whose first byte is at its end adds its bytes to speed, and no time" {
+  expect speed(recorded("download:1:0:1000:1000 download:2:2000:5000:3000:5000")) == 4000
+}
+
 test "latency is the median wait for a first byte, and the lower one of an even number" {
   two = "download:1:0:900:1000:700 download:2:1000:2000:3000:1020"
   expect latency(recorded(two)) == 20
