@@ -87,24 +87,32 @@ fn busy_time(downloads: [Download]) -> Int {
   total
 }
 
-// The pixels that the reader scrolled down, over the time that they had a finished screen to read.
+// The pixels that the reader scrolled down, and the time that they had a finished screen to read.
+pub data Reading { pixels: Int = 0, ms: Int = 0 }
+
+// Adds a look that had a finished screen for `clear_ms`, and ended in a scroll of `distance`.
 // Scrolling over blanks, going back, skipping more than a screen and taking a break aren't reading.
 // But a move back of up to a tenth of the screen is a thumb's wobble, so the look before it counts.
+pub fn Reading.add(edit self, clear_ms: Int, distance: Int, screen: Int) {
+  if -(screen / 10) <= distance <= screen and 0 < clear_ms <= longest_look_ms {
+    @pixels += max(distance, 0)
+    @ms += clear_ms
+  }
+}
+
+pub fn Reading.pace(self) -> Rate? { rate(@pixels, @ms) }
+
+// The reader's pace over a whole session.
 pub fn pace(timeline: Timeline) -> Rate? {
   pace_over(timeline.stays, waiting.by_stay(timeline), timeline.layout.screen)
 }
 
 fn pace_over(stays: [Stay], blank_ms: [Int], screen: Int) -> Rate? {
-  var pixels = 0, ms = 0
+  var reading = Reading {}
   for at, stay in stays {
     next = stays.get(at + 1) else break
-    distance = next.top - stay.top
-    clear_ms = stay.to - stay.from - blank_ms[at]
-    if -(screen / 10) <= distance <= screen and 0 < clear_ms <= longest_look_ms {
-      pixels += max(distance, 0)
-      ms += clear_ms
-    }
+    reading.add(stay.to - stay.from - blank_ms[at], next.top - stay.top, screen)
   }
 
-  rate(pixels, ms)
+  reading.pace()
 }
