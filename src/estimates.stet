@@ -87,6 +87,36 @@ fn busy_time(downloads: [Download]) -> Int {
   total
 }
 
+// A stay that had a finished screen for `clear_ms`, and ended in a scroll of `distance`.
+pub spec data Look { clear_ms: Int, distance: Int }
+
+// There's one for each stay but the last, which no scroll ends.
+pub spec fn looks_in(timeline: Timeline) -> [Look] {
+  stays = timeline.stays
+  range_list(0, max(stays.size - 1, 0)).map(at => Look {
+    clear_ms: stays[at].to - stays[at].from - waiting.blank_ms(timeline, stays[at]),
+    distance: stays[at + 1].top - stays[at].top,
+  })
+}
+
+spec fn Look.is_reading(self, screen: Int) -> Bool {
+  0 < @clear_ms <= longest_look_ms and @distance <= screen and -10 * @distance <= screen
+}
+
+spec fn pixels_read(looks: [Look], screen: Int) -> Int {
+  looks.sum(look => if look.is_reading(screen) and look.distance > 0 { look.distance } else { 0 })
+}
+
+spec fn ms_read(looks: [Look], screen: Int) -> Int {
+  looks.sum(look => if look.is_reading(screen) { look.clear_ms } else { 0 })
+}
+
+// NOTES.md's rule for pace, which gives 0 here if there's none.
+pub spec fn pace_of(looks: [Look], screen: Int) -> Int {
+  ms = ms_read(looks, screen)
+  if ms > 0 { (1000 * pixels_read(looks, screen)).ceil_div(ms) } else { 0 }
+}
+
 // The pixels that the reader scrolled down, and the time that they had a finished screen to read.
 pub data Reading { pixels: Int = 0, ms: Int = 0 }
 

@@ -1,4 +1,5 @@
 // The rules for loading ahead. A rule is given only what an app would know as the reader scrolls.
+import ./estimates { Reading }
 import ./events { Position }
 import ./layout { Layout }
 import ./timeline { Stay, is_unbroken }
@@ -10,6 +11,7 @@ pub type Rule =
   | panels(Amount)   // Also load this many panels below the screen.
   | screens(Amount)  // Also load this many screens' worth below it.
   | seconds(Amount)  // Also load as far as the reader came in this time, and at least a screen.
+  | pace(Amount)     // Also load as far as they read in this many seconds, and at least a screen.
   | all              // Load to the end of the episode.
 
 pub Rule is Shown {
@@ -19,6 +21,7 @@ pub Rule is Shown {
       :panels(count) => "panels:{count}"
       :screens(count) => "screens:{count}"
       :seconds(count) => "seconds:{count}"
+      :pace(count) => "pace:{count}"
       :all => "all"
     }
   }
@@ -42,7 +45,14 @@ pub Plan is Shown {
 }
 
 // README.md's table of rules, for a panel that isn't above the screen.
-pub spec fn Rule.covers(self, layout: Layout, past: [Stay], top: Int, panel: Int) -> Bool {
+pub spec fn Rule.covers(
+  self,
+  layout: Layout,
+  past: [Stay],
+  pace: Int,
+  top: Int,
+  panel: Int,
+) -> Bool {
   require 0 <= panel < layout.panels.size
 
   bottom = top + layout.screen
@@ -53,6 +63,7 @@ pub spec fn Rule.covers(self, layout: Layout, past: [Stay], top: Int, panel: Int
     :seconds(count) => {
       layout.edges[panel] < bottom + max(distance_in(past, top, count * 1000), layout.screen)
     }
+    :pace(count) => layout.edges[panel] < bottom + max(count * pace, layout.screen)
     :all => true
   }
 }
@@ -62,15 +73,21 @@ spec fn distance_in(past: [Stay], top: Int, ms: Int) -> Int {
   if past.first_where(stay => then < stay.to) is some(stay) { top - stay.top } else { 0 }
 }
 
-// The reader has just scrolled to `top`, after the stays in `past`. The app then wants the panels
-// from the top of the screen up to the result, not including it.
-pub fn Rule.reach(self, layout: Layout, past: [Stay], top: Position) -> Size {
+// The reader has just scrolled to `top`, after the stays in `past`, and `reading` is what they read
+// in those. The app then wants the panels from the top of the screen up to the result, not
+// including it.
+pub fn Rule.reach(self, layout: Layout, past: [Stay], reading: Reading, top: Position) -> Size {
   // Every rule loads what's on screen.
   claim result >= layout.visible(top).end
 
+  // However slowly the reader reads, going by their pace loads at least what `screens:1` does.
+  claim if self is :pace(_) { result >= layout.visible(top + layout.screen).end }
+
   claim result <= layout.panels.size
   claim if is_unbroken(past) {
-    every panel in 0..layout.panels.size { (panel < result) == @covers(layout, past, top, panel) }
+    every panel in 0..layout.panels.size {
+      (panel < result) == @covers(layout, past, reading.pace() else 0, top, panel)
+    }
   }
 
   bottom = top + layout.screen
@@ -80,6 +97,10 @@ pub fn Rule.reach(self, layout: Layout, past: [Stay], top: Position) -> Size {
     :screens(count) => layout.count_above(bottom + count * layout.screen)
     :seconds(count) => {
       layout.count_above(bottom + max(recent_distance(past, top, count * 1000), layout.screen))
+    }
+    :pace(count) => {
+      pace = reading.pace() else return layout.count_above(bottom + layout.screen)
+      layout.count_above(bottom + max(count * pace, layout.screen))
     }
     :all => layout.panels.size
   }

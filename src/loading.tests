@@ -1,8 +1,8 @@
 import ./samples { session }
 
 // There are twenty panels of 500 pixels, and the screen shows two.
-fn reach_of(rule: Rule, past: [Stay], top: Int) -> Int {
-  rule.reach(session("500:1 ".repeat(20), 1000, "cached:1", 0).layout, past, top)
+fn reach_of(rule: Rule, past: [Stay], top: Int, reading: Reading = Reading {}) -> Int {
+  rule.reach(session("500:1 ".repeat(20), 1000, "cached:1", 0).layout, past, reading, top)
 }
 
 test "each rule reaches its own distance below the screen" {
@@ -11,11 +11,19 @@ test "each rule reaches its own distance below the screen" {
   expect reach_of(:panels(3), [], 0) == 5
   expect reach_of(:screens(3), [], 0) == 8
   expect reach_of(:seconds(3), [], 0) == 4
+  expect reach_of(:pace(3), [], 0) == 4
   expect reach_of(:all, [], 0) == 20
 }
 
 test "no rule reaches past the end of the episode" {
-  rule = each(Rule.visible, Rule.panels(1000), Rule.screens(1000), Rule.seconds(1000), Rule.all)
+  rule = each(
+    Rule.visible,
+    Rule.panels(1000),
+    Rule.screens(1000),
+    Rule.seconds(1000),
+    Rule.pace(1000),
+    Rule.all,
+  )
   expect reach_of(rule, [], each(9000, 1_000_000_000)) == 20
 }
 
@@ -25,4 +33,14 @@ test "a rule in seconds reaches further for a faster reader" {
   expect reach_of(:seconds(3), past, 3000) == 14
   expect reach_of(:seconds(60), past, 3000) == 14
   expect reach_of(:seconds(2), past, 500) == 5
+}
+
+test "a rule by pace reaches as far as the reader reads, or a screen if that's more" {
+  (seconds, reach) = each((1, 4), (2, 4), (3, 5), (4, 6), (1000, 20))
+  expect reach_of(:pace(seconds), [], 0, Reading { pixels: 1000, ms: 2000 }) == reach
+}
+
+test "a pace is rounded up before it's multiplied" {
+  (pixels, reach) = each((30, 4), (31, 6))
+  expect reach_of(:pace(1000), [], 0, Reading { pixels, ms: 30_000 }) == reach
 }

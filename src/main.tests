@@ -675,6 +675,75 @@ test "a picture that arrives just as the reader scrolls past it is kept" {
   })
 }
 
+// ## Loading by pace
+
+// The first two pictures take a second each, and the second is three screens tall.
+fn upload_paced(sent: Str, end: Int) {
+  upload([
+    "EPISODE tower 1000:100000 3000:100000 1000:100000 1000:400000 1000:100000",
+    "OPEN tower ann 1000",
+    "EVENTS tower ann 1 download:1:0:1000:100000 download:2:1000:2000:100000 {sent}",
+    "CLOSE tower ann 1 {end}",
+  ])
+}
+
+const steady_events = "scroll:3000:1000 scroll:5000:2000 scroll:7000:3000 download:3:7000:8000:100000 scroll:9000:4000 download:4:9000:13000:400000 scroll:11000:5000"
+
+test "keeping more seconds of reading ready hides a large panel" {
+  with_server(() => {
+    upload_paced(steady_events, 15_000)
+    expect answer_lines("SESSION tower ann")[3] == "pace pixels_per_s=500"
+    rules = "pace:1 pace:2 pace:6"
+    expect waits_under(rules) == [3000, 3000, 1000]
+    expect field_under(rules, "viewed_bytes") == [700_000, 700_000, 700_000]
+    expect field_under(rules, "wasted_bytes") == [100_000, 100_000, 100_000]
+  })
+}
+
+test "a rule by pace takes options, and works in SHRINK" {
+  with_server(() => {
+    upload_paced(steady_events, 15_000)
+    expect answer_lines("COMPARE tower pace:6+cancel+parallel:2")[2]
+      .starts_with("pace:6+parallel:2+cancel wait_ms=2000 ")
+    expect answer_lines("SHRINK tower pace:2 50")[1..] == [
+      "baseline wait_ms=3000",
+      "shrink panel=4 bytes=400000 shrunk_bytes=200000 saved_ms=2000",
+      "shrink panel=1 bytes=100000 shrunk_bytes=50000 saved_ms=500",
+    ]
+  })
+}
+
+test "a reader who's half as fast needs twice the seconds to reach the same panels" {
+  (sent, end, pace, rules) = each(
+    ("scroll:3000:1000 scroll:5000:2000", 6000, 500, "pace:2 pace:3 pace:4 pace:5"),
+    ("scroll:5000:1000 scroll:9000:2000", 10_000, 250, "pace:4 pace:5 pace:8 pace:9"),
+  )
+  with_server(() => {
+    upload_paced(sent, end)
+    expect answer_lines("SESSION tower ann")[3] == "pace pixels_per_s={pace}"
+    expect field_under(rules, "wasted_bytes") == [0, 100_000, 100_000, 200_000]
+    expect waits_under(rules) == [1000, 1000, 1000, 1000]
+  })
+}
+
+test "a jump stretches a rule in seconds, and not one by pace" {
+  with_server(() => {
+    upload_paced("scroll:3000:1000 scroll:5000:2500", 11_000)
+    expect answer_lines("SESSION tower ann")[3] == "pace pixels_per_s=500"
+    expect field_under("seconds:3 pace:3", "wasted_bytes") == [500_000, 100_000]
+    expect waits_under("seconds:3 pace:3") == [1000, 1000]
+  })
+}
+
+test "with no pace to go by, a rule by pace loads one screen ahead" {
+  with_server(() => {
+    upload_paced("scroll:3000:2500", 9000)
+    expect answer_lines("SESSION tower ann")[3] == "pace pixels_per_s=unknown"
+    expect field_under("pace:1000 screens:1", "wasted_bytes") == [100_000, 100_000]
+    expect waits_under("pace:1000 screens:1") == [1000, 1000]
+  })
+}
+
 // ## Uploads in any order
 
 // One name begins the other, so that their rows lie side by side.

@@ -109,6 +109,7 @@ fn parse_rule(word: Str) -> Rule {
     ["panels", amount] => :panels(parse_amount(amount))
     ["screens", amount] => :screens(parse_amount(amount))
     ["seconds", amount] => :seconds(parse_amount(amount))
+    ["pace", amount] => :pace(parse_amount(amount))
     ["all"] => :all
     else => fail Rejection.bad_rule
   }

@@ -110,6 +110,14 @@ test "a rule that's unknown or out of range is rejected" {
   expect parse("COMPARE e visible {rule}") fails Rejection.bad_rule
 }
 
+test "a rule by pace takes from 1 to 1,000 seconds" {
+  expect parse_plan("pace:1").rule == :pace(1) and parse_plan("pace:1000").rule == :pace(1000)
+
+  rule = each("pace", "pace:0", "pace:1001", "pace:1.5")
+  expect parse("COMPARE e {rule}") fails Rejection.bad_rule
+  expect parse("SHRINK e {rule} 50") fails Rejection.bad_rule
+}
+
 test "up to 32 rules can be compared" {
   expect parse("COMPARE e{" all".repeat(32)}")
     == :query(:compare("e", List.filled(32, Plan { rule: :all })))

@@ -3,7 +3,7 @@
 part proofs/replay
 
 import ./connection { Connection, Transfer, are_same_requests, keeps_to_speed }
-import ./estimates { Rate }
+import ./estimates { Look, Rate, Reading, looks_in, pace_of }
 import ./events { PanelIndex, Time }
 import ./layout { Layout, Span }
 import ./loading { Places, Plan, Rule }
@@ -58,12 +58,11 @@ pub proof fn script_ignores_unfinished(one: Timeline, other: Timeline) {
 pub data Outcome { timeline: Timeline, wait_ms: Int }
 
 // Whether the rule asks for this panel when it's told only where the screen was as the download
-// began, and the stays that were over by then.
-spec fn needs_no_foresight(download: Download, stays: [Stay], layout: Layout, rule: Rule) -> Bool {
-  download.panel < layout.panels.size and any at, stay in stays {
+// began, the stays that were over by then, and the reader's pace in those.
+spec fn needs_no_foresight(download: Download, replayed: Timeline, rule: Rule) -> Bool {
+  any at, stay in replayed.stays {
     stay.from <= download.start < stay.to
-      and layout.edges[download.panel + 1] > stay.top
-      and rule.covers(layout, stays[..at], stay.top, download.panel)
+      and is_wanted(download.panel, at, replayed.stays, looks_in(replayed), replayed.layout, rule)
   }
 }
 
@@ -86,19 +85,27 @@ spec fn is_in_line(panel: Int, time: Int, replayed: Timeline, places: Places) ->
       and every download in replayed.downloads { download.start != time or download.panel < panel })
 }
 
-// Whether the rule wants the panel during this stay, going by the stays before it.
-spec fn is_wanted(panel: Int, at: Int, stays: [Stay], layout: Layout, rule: Rule) -> Bool {
+// Whether the rule wants the panel during this stay, going by the stays and looks before it.
+spec fn is_wanted(
+  panel: Int,
+  at: Int,
+  stays: [Stay],
+  looks: [Look],
+  layout: Layout,
+  rule: Rule,
+) -> Bool {
   0 <= at < stays.size
+    and at <= looks.size
     and 0 <= panel < layout.panels.size
     and layout.edges[panel + 1] > stays[at].top
-    and rule.covers(layout, stays[..at], stays[at].top, panel)
+    and rule.covers(layout, stays[..at], pace_of(looks[..at], layout.screen), stays[at].top, panel)
 }
 
 // A rule could also use the future by passing over the panels that the reader won't get to.
 spec fn skips_nothing(replayed: Timeline, plan: Plan) -> Bool {
   every at, stay in replayed.stays {
     every panel in 0..replayed.layout.panels.size {
-      if is_wanted(panel, at, replayed.stays, replayed.layout, plan.rule) {
+      if is_wanted(panel, at, replayed.stays, looks_in(replayed), replayed.layout, plan.rule) {
         every time in stay.from..stay.to { is_in_line(panel, time, replayed, plan.places) }
       }
     }
@@ -133,7 +140,14 @@ spec fn repeats_nothing(
 spec fn drops_just_the_unwanted(replayed: Timeline, plan: Plan) -> Bool {
   every at, stay in replayed.stays {
     every download in replayed.downloads {
-      is_still_wanted = is_wanted(download.panel, at, replayed.stays, replayed.layout, plan.rule)
+      is_still_wanted = is_wanted(
+        download.panel,
+        at,
+        replayed.stays,
+        looks_in(replayed),
+        replayed.layout,
+        plan.rule,
+      )
       is_kept = download.start < stay.to and stay.from < download.end
       is_cut_off = stay.from <= download.end < stay.to and not is_whole(download, replayed.layout)
       (if is_kept and plan.cancels { is_still_wanted })
@@ -149,7 +163,7 @@ pub fn run(script: Script, layout: Layout, plan: Plan) -> Outcome {
   claim is_unbroken(result.timeline.stays)
   claim result.timeline.stays.map(stay => stay.top) == script.stops.map(stop => stop.top)
   claim every download in result.timeline.downloads {
-    needs_no_foresight(download, result.timeline.stays, layout, plan.rule)
+    needs_no_foresight(download, result.timeline, plan.rule)
   }
 
   claim skips_nothing(result.timeline, plan)
@@ -173,21 +187,33 @@ pub fn run(script: Script, layout: Layout, plan: Plan) -> Outcome {
   }
 
   var app = App(script, layout, plan), stays = List<Stay>(), wait_ms = 0
+
+  // A rule goes by the pace so far, since that of the whole session would show it the future.
+  var reading = Reading {}, last_clear_ms = 0
   spec var spans = List<Span>()
+  spec var looks = List<Look>()
   for stop in script.stops {
     invariant app.is_set_up(script, plan)
 
     // The stays so far are settled: the app followed its plan in them, and their waiting is
     // counted.
-    invariant are_wanted(spans, stays, layout, plan.rule) and app.has_followed(stays, spans, layout)
+    invariant are_wanted(spans, stays, looks, layout, plan.rule)
+      and app.has_followed(stays, spans, layout)
     invariant wait_ms == app.waited(stays, layout)
+
+    if stays.last() is some(last) {
+      reading.add(last_clear_ms, stop.top - last.top, layout.screen)
+      spec looks = looks + [Look { clear_ms: last_clear_ms, distance: stop.top - last.top }]
+    }
 
     spec before = app
     from = app.now()
-    wanted = Span { first: stop.visible.first, end: plan.rule.reach(layout, stays, stop.top) }
+    reach = plan.rule.reach(layout, stays, reading, stop.top)
+    wanted = Span { first: stop.visible.first, end: reach }
     blank_ms = app.visit(stop, wanted, layout)
     wait_ms += blank_ms
     stay = Stay { top: stop.top, from, to: app.now() }
+    last_clear_ms = stay.to - stay.from - blank_ms
 
     proof one_more_stay(before, app, stays, spans, stay, wanted, layout)
     proof one_more_wait(before, app, stays, stay, blank_ms, layout)

@@ -73,7 +73,7 @@ test "a replay matches the model" (sample: Sample, network: Network, small: Smal
 }
 
 // These last five to ten seconds, so the window of a rule in seconds moves, and often begins just
-// at a scroll.
+// at a scroll. Their readers are also slow enough that a rule by pace stops short of the end.
 test "a long session's replay matches the model" (
   sample: Sample,
   seconds: Small,
@@ -83,8 +83,8 @@ test "a long session's replay matches the model" (
   expect script.map(found => Int(found.speed)) == sample.speed(Tick.brief.ms)
   if script is some(found) {
     expect found.latency_ms == sample.latency(Tick.brief.ms)
-    for plan in [Plan { ..small.plan(), rule: :seconds(seconds) }, small.plan()] {
-      check_against_model(sample, :brief, found, plan)
+    for rule in [Rule.seconds(seconds), Rule.pace(seconds), small.plan().rule] {
+      check_against_model(sample, :brief, found, Plan { ..small.plan(), rule })
     }
   }
 }

@@ -20,7 +20,8 @@ test "each saving is what a smaller file would really have saved" (
   places: Small,
   cancels: Bool,
 ) {
-  rule = each(Rule.visible, Rule.panels(1), Rule.screens(1), Rule.seconds(1), Rule.all)
+  rule =
+    each(Rule.visible, Rule.panels(1), Rule.screens(1), Rule.seconds(1), Rule.pace(1), Rule.all)
   plan = Plan { rule, places, cancels }
   (tick, speed) = each((Tick.instant, 300), (Tick.brief, 3))
   recorded = sample.recorded(tick.ms)

@@ -1,10 +1,10 @@
 // A model of a replay, for the other tests to compare with.
 import ./loading { Plan, Rule }
-import ./samples { Sample, Small, Visit }
+import ./samples { Look, Sample, Small, Visit, pace_of_looks }
 import ./timeline { Download, Stay }
 
 // A rule whose amount is small enough to matter in a sample.
-type SmallRule = visible | panels(Small) | screens(Small) | seconds(Small) | all
+type SmallRule = visible | panels(Small) | screens(Small) | seconds(Small) | pace(Small) | all
 
 fn SmallRule.rule(self) -> Rule {
   match self {
@@ -12,6 +12,7 @@ fn SmallRule.rule(self) -> Rule {
     :panels(count) => :panels(count)
     :screens(count) => :screens(count)
     :seconds(count) => :seconds(count)
+    :pace(count) => :pace(count)
     :all => :all
   }
 }
@@ -31,8 +32,9 @@ fn panels_between(sample: Sample, top: Int, bottom: Int) -> List<Int> {
   })
 }
 
-// README.md's table of rules. `history` is where the screen was in each millisecond so far.
-fn wanted_panels(sample: Sample, rule: Rule, history: [Int], top: Int) -> List<Int> {
+// README.md's table of rules. `history` is where the screen was in each millisecond so far, and
+// `looks` are the replay's own until now.
+fn wanted_panels(sample: Sample, rule: Rule, history: [Int], looks: [Look], top: Int) -> List<Int> {
   bottom = top + sample.screen
   match rule {
     :visible => panels_between(sample, top, bottom)
@@ -45,6 +47,10 @@ fn wanted_panels(sample: Sample, rule: Rule, history: [Int], top: Int) -> List<I
     :seconds(count) => {
       then = history.last_items(count * 1000).first() else top
       panels_between(sample, top, bottom + max(top - then, sample.screen))
+    }
+    :pace(count) => {
+      pace = pace_of_looks(looks + [Look { top }], sample.screen) else 0
+      panels_between(sample, top, bottom + max(count * pace, sample.screen))
     }
     :all => panels_between(sample, top, 1000)
   }
@@ -112,11 +118,11 @@ pub fn step_by_step(
 ) -> (List<Stay>, List<Download>, Int) {
   has = List.filled_by(5, panel => sample.steps.has(:cache(panel + 1)))
   var phone = Phone { sample, speed, latency_ms, has }
-  var stays = List<Stay>(), history = List<Int>(), wait_ms = 0
+  var stays = List<Stay>(), history = List<Int>(), looks = List<Look>(), wait_ms = 0
   for visit in visits {
     from = phone.now
     on_screen = panels_between(sample, visit.top, visit.top + sample.screen)
-    wanted = wanted_panels(sample, plan.rule, history, visit.top)
+    wanted = wanted_panels(sample, plan.rule, history, looks, visit.top)
     if plan.cancels { phone.keep_only(wanted) }
     var read_ms = 0
     while read_ms < visit.reading_ms and visit.patience_ms != phone.now - from {
@@ -127,6 +133,7 @@ pub fn step_by_step(
     }
 
     stays.push(Stay { top: visit.top, from, to: phone.now })
+    looks.push(Look { top: visit.top, ms: phone.now - from, clear_ms: read_ms })
   }
 
   phone.keep_only([])

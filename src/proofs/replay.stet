@@ -370,10 +370,16 @@ proof fn one_more_wait(
 // ## The stays so far
 
 // Whether each span holds the panels that the rule wanted during that stay.
-spec fn are_wanted(spans: [Span], stays: [Stay], layout: Layout, rule: Rule) -> Bool {
+spec fn are_wanted(
+  spans: [Span],
+  stays: [Stay],
+  looks: [Look],
+  layout: Layout,
+  rule: Rule,
+) -> Bool {
   spans.size == stays.size and every at, span in spans {
     every panel in 0..layout.panels.size {
-      span.has(panel) == is_wanted(panel, at, stays, layout, rule)
+      span.has(panel) == is_wanted(panel, at, stays, looks, layout, rule)
     }
   }
 }
@@ -428,7 +434,7 @@ spec fn App.has_left(self, replayed: Timeline) -> Bool {
 spec fn App.has_replayed(self, replayed: Timeline, spans: [Span]) -> Bool {
   @has_left(replayed)
     and @has_followed(replayed.stays, spans, replayed.layout)
-    and are_wanted(spans, replayed.stays, replayed.layout, @plan.rule)
+    and are_wanted(spans, replayed.stays, looks_in(replayed), replayed.layout, @plan.rule)
 }
 
 proof fn measured_alike(app: App, replayed: Timeline) {
@@ -462,7 +468,7 @@ proof fn never_too_many(app: App, replayed: Timeline, spans: [Span]) {
 proof fn begun_when_wanted(app: App, replayed: Timeline, spans: [Span]) {
   require app.has_replayed(replayed, spans)
   claim every download in replayed.downloads {
-    needs_no_foresight(download, replayed.stays, replayed.layout, app.plan.rule)
+    needs_no_foresight(download, replayed, app.plan.rule)
   } by {
     some_stay_has(replayed.stays, download.start)
     prove app.begins(download.panel, download.start)
