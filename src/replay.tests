@@ -202,3 +202,55 @@ test "a rule in seconds forgets a jump once it's out of the window" {
     run(script_of(recorded) else panic("no speed"), recorded.layout, Plan { rule: :seconds(2) })
   expect outcome.timeline.downloads.last()?.panel == requested - 1
 }
+
+// ## Loading by pace
+
+// There are forty panels that each fill the screen. The recorded app had them all at once, and the
+// replayed one takes a millisecond for each.
+fn with_no_blanks(scrolls: Str, end: Int) -> Timeline {
+  downloads = List.filled_by(40, panel => "download:{panel + 1}:0:0:1").join(" ")
+  session("1000:1 ".repeat(40), 1000, "{downloads} {scrolls}", end)
+}
+
+test "a rule by pace doesn't know how fast the reader will go on" {
+  // They read at 500 pixels a second until 4000 ms, and then race, dawdle or leave.
+  later = each("scroll:4100:3000 scroll:4200:4000", "scroll:30000:2001", "")
+  recorded = with_no_blanks("scroll:2000:1000 scroll:4000:2000 {later}", 31_000)
+  expect requests_before(4100, replayed_under(Plan { rule: :pace(4) }, recorded))
+    == [(0, 0), (1, 1), (2, 2001), (3, 2002), (4, 4001)]
+}
+
+test "a rule by pace counts a wobble's look, and no move back, jump or break" {
+  // Each reader has one odd look, and then takes a second over the screen that brings them to 5000.
+  (scrolls, pace) = each(
+    ("scroll:100:4000 scroll:1100:5000", 1000),
+    ("scroll:0:4101 scroll:1000:4000 scroll:2000:5000", 1000),
+    ("scroll:0:4100 scroll:1000:4000 scroll:2000:5000", 500),
+    ("scroll:0:3999 scroll:30001:4000 scroll:31001:5000", 1000),
+  )
+  replayed = replayed_under(Plan { rule: :pace(10) }, with_no_blanks(scrolls, 40_000)).timeline
+  expect replayed.downloads.last()?.panel == 5 + 10 * pace / 1000
+}
+
+test "a rule by pace isn't shortened by a wait, however long it was in the recording" {
+  // A picture takes a second. Either way, the reader has the first for two before they scroll.
+  sent = each("download:1:0:1000:1 scroll:3000:1000", "download:1:8000:9000:1 scroll:11000:1000")
+  recorded = session("1000:1 ".repeat(40), 1000, "{sent} cached:2", 30_000)
+  expect replayed_under(Plan { rule: :pace(10) }, recorded).timeline.downloads.last()?.panel == 6
+}
+
+test "a rule by pace learns nothing from a screen that stays blank in its replay" {
+  // The reader gives up on the first screen, which would have taken ten seconds.
+  sent = "scroll:1000:1000 cached:2 download:3:1000:2000:1"
+  recorded = session("1000:10 {"1000:1 ".repeat(39)}", 1000, sent, 60_000)
+  expect replayed_under(Plan { rule: :pace(10) }, recorded).timeline.downloads.last()?.panel == 2
+}
+
+test "an app that cancels drops a download when the reader slows down" {
+  // A byte takes a millisecond. At 1000 pixels a second panel 4 is in reach, and at 334 it isn't.
+  sent = "cached:1 cached:2 cached:3 download:1:0:1:1 scroll:1000:1000 scroll:3000:1001"
+  recorded = session("1000:1 1000:1 1500:1 1000:9000", 1000, sent, 20_000)
+  downloads = replayed_under(Plan { rule: :pace(2), cancels: true }, recorded).timeline.downloads
+  expect downloads.map(each => (Int(each.start), Int(each.end), Int(each.bytes)))
+    == [(1000, 3000, 2000)]
+}
