@@ -202,7 +202,10 @@ pub fn run(script: Script, layout: Layout, plan: Plan) -> Outcome {
     invariant wait_ms == app.waited(stays, layout)
 
     if stays.last() is some(last) {
-      reading.add(last_clear_ms, stop.top - last.top, layout.screen)
+      if plan.rule is :pace(_) {
+        reading.add(last_clear_ms, stop.top - last.top, layout.screen)
+      }
+
       spec looks = looks + [Look { clear_ms: last_clear_ms, distance: stop.top - last.top }]
     }
 
