@@ -1,6 +1,7 @@
 // Estimates a session's connection speed and latency, and its reader's natural pace.
+import ./episode { Height }
 import ./events { Time }
-import ./timeline { Download, Stay, Timeline }
+import ./timeline { Download, Timeline }
 import ./waiting
 
 // A reader who looks at one finished screen for longer than this has put the phone down.
@@ -100,7 +101,7 @@ pub spec fn looks_in(timeline: Timeline) -> [Look] {
 }
 
 spec fn Look.is_reading(self, screen: Int) -> Bool {
-  0 < @clear_ms <= longest_look_ms and @distance <= screen and -10 * @distance <= screen
+  0 < @clear_ms <= 30_000 and @distance <= screen and -10 * @distance <= screen
 }
 
 spec fn pixels_read(looks: [Look], screen: Int) -> Int {
@@ -111,37 +112,59 @@ spec fn ms_read(looks: [Look], screen: Int) -> Int {
   looks.sum(look => if look.is_reading(screen) { look.clear_ms } else { 0 })
 }
 
+pub spec fn per_second(pixels: Int, ms: Int) -> Int {
+  if ms > 0 { (1000 * pixels).ceil_div(ms) } else { 0 }
+}
+
 // NOTES.md's rule for pace, which gives 0 here if there's none.
 pub spec fn pace_of(looks: [Look], screen: Int) -> Int {
-  ms = ms_read(looks, screen)
-  if ms > 0 { (1000 * pixels_read(looks, screen)).ceil_div(ms) } else { 0 }
+  per_second(pixels_read(looks, screen), ms_read(looks, screen))
 }
 
 // The pixels that the reader scrolled down, and the time that they had a finished screen to read.
-pub data Reading { pixels: Int = 0, ms: Int = 0 }
+pub data Reading { pixels: Size = 0, ms: Size = 0 }
+
+pub spec fn Reading.is_total_of(self, looks: [Look], screen: Int) -> Bool {
+  @pixels == pixels_read(looks, screen) and @ms == ms_read(looks, screen)
+}
 
 // Adds a look that had a finished screen for `clear_ms`, and ended in a scroll of `distance`.
 // Scrolling over blanks, going back, skipping more than a screen and taking a break aren't reading.
 // But a move back of up to a tenth of the screen is a thumb's wobble, so the look before it counts.
-pub fn Reading.add(edit self, clear_ms: Int, distance: Int, screen: Int) {
+pub fn Reading.add(edit self, clear_ms: Int, distance: Int, screen: Height) {
+  claim every looks: [Look] {
+    if (old self).is_total_of(looks, screen) {
+      @is_total_of(looks + [Look { clear_ms, distance }], screen)
+    }
+  }
+
   if -(screen / 10) <= distance <= screen and 0 < clear_ms <= longest_look_ms {
     @pixels += max(distance, 0)
     @ms += clear_ms
   }
 }
 
-pub fn Reading.pace(self) -> Rate? { rate(@pixels, @ms) }
+pub fn Reading.pace(self) -> Rate? {
+  claim (result else 0) == per_second(@pixels, @ms)
+
+  rate(@pixels, @ms)
+}
 
 // The reader's pace over a whole session.
 pub fn pace(timeline: Timeline) -> Rate? {
-  pace_over(timeline.stays, waiting.by_stay(timeline), timeline.layout.screen)
-}
+  claim (result else 0) == pace_of(looks_in(timeline), timeline.layout.screen)
 
-fn pace_over(stays: [Stay], blank_ms: [Int], screen: Int) -> Rate? {
+  stays = timeline.stays
+  screen = timeline.layout.screen
+  blank_ms = waiting.by_stay(timeline)
+  spec looks = looks_in(timeline)
   var reading = Reading {}
-  for at, stay in stays {
-    next = stays.get(at + 1) else break
-    reading.add(stay.to - stay.from - blank_ms[at], next.top - stay.top, screen)
+  for at in 0..max(stays.size - 1, 0) {
+    invariant reading.is_total_of(looks[..at], screen)
+
+    stay = stays[at]
+    reading.add(stay.to - stay.from - blank_ms[at], stays[at + 1].top - stay.top, screen)
+    prove looks[..at + 1] == looks[..at] + [looks[at]]
   }
 
   reading.pace()

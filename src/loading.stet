@@ -1,5 +1,5 @@
 // The rules for loading ahead. A rule is given only what an app would know as the reader scrolls.
-import ./estimates { Reading }
+import ./estimates { Reading, per_second }
 import ./events { Position }
 import ./layout { Layout }
 import ./timeline { Stay, is_unbroken }
@@ -86,7 +86,7 @@ pub fn Rule.reach(self, layout: Layout, past: [Stay], reading: Reading, top: Pos
   claim result <= layout.panels.size
   claim if is_unbroken(past) {
     every panel in 0..layout.panels.size {
-      (panel < result) == @covers(layout, past, reading.pace() else 0, top, panel)
+      (panel < result) == @covers(layout, past, per_second(reading.pixels, reading.ms), top, panel)
     }
   }
 

@@ -51,6 +51,8 @@ pub proof fn script_ignores_unfinished(one: Timeline, other: Timeline) {
 
   prove one.stays.map(stay => waiting.blank_ms(one, stay))
     == other.stays.map(stay => waiting.blank_ms(other, stay))
+  prove looks_in(one) == looks_in(other)
+  prove estimates.pace(one) == estimates.pace(other)
 }
 
 // The replayed session is a timeline like a recorded one, and is measured by the same code. The
@@ -192,6 +194,7 @@ pub fn run(script: Script, layout: Layout, plan: Plan) -> Outcome {
   var reading = Reading {}, last_clear_ms = 0
   spec var spans = List<Span>()
   spec var looks = List<Look>()
+  spec var clear_times = List<Int>()
   for stop in script.stops {
     invariant app.is_set_up(script, plan)
 
@@ -200,6 +203,10 @@ pub fn run(script: Script, layout: Layout, plan: Plan) -> Outcome {
     invariant are_wanted(spans, stays, looks, layout, plan.rule)
       and app.has_followed(stays, spans, layout)
     invariant wait_ms == app.waited(stays, layout)
+    invariant app.has_shown(stays, clear_times, layout)
+    invariant are_looks_of(looks, stays, clear_times)
+    invariant stays.is_empty() or clear_times.last() == last_clear_ms
+    invariant if plan.rule is :pace(_) { reading.is_total_of(looks, layout.screen) }
 
     if stays.last() is some(last) {
       if plan.rule is :pace(_) {
@@ -220,7 +227,9 @@ pub fn run(script: Script, layout: Layout, plan: Plan) -> Outcome {
 
     proof one_more_stay(before, app, stays, spans, stay, wanted, layout)
     proof one_more_wait(before, app, stays, stay, blank_ms, layout)
+    proof one_more_shown(before, app, stays, clear_times, stay, blank_ms, layout)
     stays.push(stay)
+    spec clear_times = clear_times + [last_clear_ms]
     spec spans = spans + [wanted]
   }
 
@@ -228,10 +237,12 @@ pub fn run(script: Script, layout: Layout, plan: Plan) -> Outcome {
   spec leaving = app
   app.keep_only(Span { first: 0, end: 0 }, layout)
   proof past_stands(leaving, app, stays, spans, layout)
+  proof waiting_stands(leaving, app, stays, layout)
   spec left = app
   downloads = app.connection.into_ended()
   replayed = Timeline { layout, stays, downloads, cached: script.cached }
   proof measured_alike(left, replayed)
+  prove looks == looks_in(replayed)
   proof never_too_many(left, replayed, spans)
   proof begun_when_wanted(left, replayed, spans)
   proof always_in_line(left, replayed, spans)

@@ -329,6 +329,9 @@ proof fn waiting_stands(before: App, app: App, stays: [Stay], layout: Layout) {
     and before.connection.now == (stays.last()?.to else 0)
     and app.continues(before, layout)
   claim app.waited(stays, layout) == before.waited(stays, layout)
+  claim every stay in stays {
+    app.waited_in(stay, layout) == before.waited_in(stay, layout)
+  }
 
   stays_end_in_order(stays)
   prove every stay in stays {
@@ -357,6 +360,7 @@ proof fn one_more_wait(
   }
 
   claim app.waited(past + [stay], layout) == before.waited(past, layout) + blank_ms
+  claim app.waited_in(stay, layout) == blank_ms
 
   waiting_stands(before, app, past, layout)
   waiting.count_of_beginning(
@@ -365,6 +369,41 @@ proof fn one_more_wait(
     stay.to,
     time => app.is_blank(stay.top, time, layout),
   )
+}
+
+// ## The pace so far
+
+// Whether these are how long each stay had a finished screen.
+spec fn App.has_shown(self, stays: [Stay], clear_times: [Int], layout: Layout) -> Bool {
+  clear_times.size == stays.size and every at, stay in stays {
+    clear_times[at] == stay.to - stay.from - @waited_in(stay, layout)
+  }
+}
+
+spec fn are_looks_of(looks: [Look], stays: [Stay], clear_times: [Int]) -> Bool {
+  looks.size == max(stays.size - 1, 0)
+    and clear_times.size == stays.size
+    and every at, look in looks {
+      look.clear_ms == clear_times[at] and look.distance == stays[at + 1].top - stays[at].top
+    }
+}
+
+proof fn one_more_shown(
+  before: App,
+  app: App,
+  past: [Stay],
+  clear_times: [Int],
+  stay: Stay,
+  blank_ms: Int,
+  layout: Layout,
+) {
+  require is_unbroken(past)
+    and before.connection.now == (past.last()?.to else 0)
+    and app.continues(before, layout)
+  require before.has_shown(past, clear_times, layout) and app.waited_in(stay, layout) == blank_ms
+  claim app.has_shown(past + [stay], clear_times + [stay.to - stay.from - blank_ms], layout)
+
+  waiting_stands(before, app, past, layout)
 }
 
 // ## The stays so far
@@ -440,6 +479,9 @@ spec fn App.has_replayed(self, replayed: Timeline, spans: [Span]) -> Bool {
 proof fn measured_alike(app: App, replayed: Timeline) {
   require app.has_left(replayed)
   claim waiting.all_blank_ms(replayed) == app.waited(replayed.stays, replayed.layout)
+  claim every stay in replayed.stays {
+    waiting.blank_ms(replayed, stay) == app.waited_in(stay, replayed.layout)
+  }
 
   prove every panel: Int, time: Int {
     replayed.has_picture(panel, time) == app.has_come(panel, time, replayed.layout)
