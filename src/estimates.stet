@@ -61,9 +61,13 @@ fn median_latency(downloads: [Download]) -> Time {
   waits = downloads.map(download => download.latency_ms).sorted()
   middle = (waits.size - 1) / 2
   spec median = waits[middle]
+
+  // No wait from the middle on is shorter than the median, and none up to it is longer.
   prove waits[middle..].count(ms => ms < median) == 0
   prove waits[..middle + 1].count(ms => ms <= median) == middle + 1
   prove waits.count(ms => ms < median) <= middle < waits.count(ms => ms <= median)
+
+  // Sorting changes neither count.
   prove waits.count(ms => ms < median) == downloads.count(each => each.latency_ms < median)
   prove waits.count(ms => ms <= median) == downloads.count(each => each.latency_ms <= median)
   waits[middle]
@@ -164,7 +168,6 @@ pub fn pace(timeline: Timeline) -> Rate? {
 
     stay = stays[at]
     reading.add(stay.to - stay.from - blank_ms[at], stays[at + 1].top - stay.top, screen)
-    prove looks[..at + 1] == looks[..at] + [looks[at]]
   }
 
   reading.pace()

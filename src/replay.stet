@@ -51,6 +51,8 @@ pub proof fn script_ignores_unfinished(one: Timeline, other: Timeline) {
 
   prove one.stays.map(stay => waiting.blank_ms(one, stay))
     == other.stays.map(stay => waiting.blank_ms(other, stay))
+
+  // So the looks are too, and the pace.
   prove looks_in(one) == looks_in(other)
   prove estimates.pace(one) == estimates.pace(other)
 }
@@ -203,6 +205,8 @@ pub fn run(script: Script, layout: Layout, plan: Plan) -> Outcome {
     invariant are_wanted(spans, stays, looks, layout, plan.rule)
       and app.has_followed(stays, spans, layout)
     invariant wait_ms == app.waited(stays, layout)
+
+    // The pace so far is made of the looks that a scroll has ended, as they were in this replay.
     invariant app.has_shown(stays, clear_times, layout)
     invariant are_looks_of(looks, stays, clear_times)
     invariant stays.is_empty() or clear_times.last() == last_clear_ms
@@ -303,6 +307,8 @@ fn App.visit(edit self, stop: Stop, wanted: Span, layout: Layout) -> Int {
   if @plan.cancels { @keep_only(wanted, layout) }
   while @now() < limit and @lacks_any(stop.visible) {
     invariant every time in from..@connection.now { @follows_plan(time, wanted, layout) }
+
+    // The reader has been waiting ever since the scroll.
     invariant every time in from..@connection.now { @is_blank(stop.top, time, layout) }
 
     spec before = self
@@ -310,7 +316,6 @@ fn App.visit(edit self, stop: Stop, wanted: Span, layout: Layout) -> Int {
     @load(wanted, limit, layout)
   }
 
-  proof blank_if_lacking(self, stop, layout)
   blank_until = @now()
   leave = min(blank_until + stop.reading_ms, limit)
   while @now() < leave {

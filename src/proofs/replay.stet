@@ -219,7 +219,6 @@ proof fn filling_follows_plan(before: App, app: App, wanted: Span, layout: Layou
     if time >= app.connection.now { app.follows_plan(time, wanted, layout) }
   } by {
     prove count_under_way(app.connection.ended, time) == 0
-    prove app.places_taken(time) == app.connection.transfers.size
   }
 }
 
