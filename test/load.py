@@ -137,6 +137,19 @@ def check_most_first_bytes():
     assert publisher.ask("COMPARE laggy all+parallel:16")[2].startswith("all+parallel:16 wait_ms=50000 ")
 
 
+def check_fastest_pace():
+    # Ann reads the tallest screen in a millisecond, and the tallest episode 99 times over.
+    gateway, publisher = Client("gateway"), Client("publisher")
+    gateway.upload("EPISODE tall" + " 1000000:100000000" * 1000)
+    events = [f"download:{n + 1}:0:0:100000000" for n in range(1000)]
+    events += [f"scroll:{n}:{n % 1000 * 1_000_000}" for n in range(99_000)]
+    gateway.upload(f"CLOSE tall ann {gateway.upload_events('tall ann', 1_000_000, events)} 99000")
+    assert publisher.ask("SESSION tall ann")[3] == "pace pixels_per_s=1000000000"
+    for line in publisher.ask("COMPARE tall" + " pace:1000" * 32)[2:]:
+        assert line.split()[1:5:3] == ["wait_ms=1", "wasted_bytes=0"]
+    assert publisher.ask("SHRINK tall pace:1000 50")[1:] == ["baseline wait_ms=1"]
+
+
 def check_longest_report():
     # The names have 128 bytes, and each scroll begins a new blank.
     gateway, publisher = Client("gateway"), Client("publisher")
@@ -220,6 +233,7 @@ try:
     check_most_downloads_and_wobbles()
     check_most_dropped_downloads()
     check_most_first_bytes()
+    check_fastest_pace()
     check_longest_report()
     upload_many_sessions()
     server.kill()
