@@ -29,7 +29,7 @@
 - A replayed reader visits the same positions, waits at each until its pictures arrive, and then reads for as long as they really did.
 - Where a reader left a screen that was still blank, a replay has them read what they next scrolled past, up to one screen, at their pace. They never stay longer than they really did, even if it's still blank, and with no pace they stay just that long.
 - A rule's reach is worked out at each scroll, and holds until the next. So `seconds:N` doesn't reach less far while the reader pauses.
-- `pace:N` goes by the pace that its own app could measure: that of the replay so far, including the look that this scroll ends. So it leaves out the replay's blanks, and not the recording's. The pace is rounded up before it's multiplied by N.
+- `pace:N` goes by the pace that its own app could measure: that of the replay so far, including the look that this scroll ends. So it leaves out the replay's blanks, and not the recording's. Where a screen stayed blank in the recording and is finished in the replay, it sees the reading time that the replay gives the reader there, as `seconds:N` does. The pace is rounded up before it's multiplied by N.
 - A replayed app keeps its cached panels, and never looks above the screen. Whenever it has fewer downloads under way than `+parallel:N` allows, it begins the topmost panel that it wants, lacks and isn't already fetching.
 - A replayed download takes a place, but receives nothing, until the latency has passed. In each millisecond, those that are receiving share the speed equally, in whole bytes a second, and the topmost of them gets any remainder. A picture arrives at the end of the millisecond that completes it, and the rest of its share of that millisecond is lost.
 - With `+cancel`, each scroll drops the downloads whose panels the rule no longer wants, above the screen or beyond its reach, and frees their places at once. A picture that arrives just as the reader scrolls is kept. A dropped panel that's wanted again begins from nothing, latency and all. Without `+cancel`, the app finishes what it began.
