@@ -23,3 +23,37 @@ These limits are already in README.md or NOTES.md, and are as they say:
 - One very quick picture can set the speed alone. With a download of 0 ms and then one that's cut off, 8 s of real waiting replays as 5 ms.
 - A download that's reported twice doubles both the bytes and the speed, and one that's reported in two parts never arrives.
 - A report that the publisher hangs up on keeps its core. Ten of them took a one-second COMPARE to 14 s.
+
+## 2027-01-09, at bce28a6
+This review looked where the one above didn't. I found one small bug, and no lost data. The five items above are still open.
+
+### The bug
+**A scroll at the very end of a session is left out of its pace.** README.md tells a gateway to end a vanished app's session at its last sign of life, which will often be a scroll, and CLOSE accepts that.
+
+    EPISODE e 1000:100000 1000:100000 1000:100000
+    OPEN e ann 1000
+    EVENTS e ann 1 cached:1 cached:2 cached:3 scroll:1000:1000 scroll:9000:2000
+    CLOSE e ann 1 9000
+
+- **The right answer** to `SESSION e ann` is `pace pixels_per_s=223`. She scrolled down 2,000 pixels in 9 seconds on finished screens. Neither scroll is a move back or a jump, and neither look is blank or a break, which are all that README.md and NOTES.md leave out.
+- **The program gave** `pace pixels_per_s=1000`. If the session ends at 9001, it gives 223. A reader whose only scroll is at the end gets `unknown`.
+- **It reaches COMPARE** where a screen stayed blank. On forty panels of `1000:100000`, take `cached:2 cached:3 download:1:15000:16000:100000 scroll:15000:1000 scroll:19000:2000`. Ending at 19001, the pace is 250 and `all` wastes 800,100 bytes. Ending at 19000, the pace is `unknown`, and `all` wastes 1,800,000 where 800,000 is right.
+
+It's one look in a session, so it matters mainly for short ones.
+
+### For the owner to decide
+These follow NOTES.md's rules, but README.md doesn't give them among its limits. The screen is 1000.
+
+1. **Time in a queue is taken for latency, so reporting first bytes can ruin a replay.** An app asks for forty panels of `1000:100000` at once, and they come in turn, as they may on one HTTP/2 connection: `download:1:0:500:100000:0 download:2:0:1000:100000:500`, and so on. The reader moves one screen at 3500 and every 3 s after that, and leaves at 120500. They waited 500 ms. The latency comes out as 9,500 ms, so `all` replays as 283,000 ms of waiting, and `all+parallel:16` as 17,500. With the first bytes left off, `all` gives the true 500. Should a gateway give START as the time that a request left the queue, or should latency leave such waits out?
+2. **An app that fetches several at once gets too low a speed if some are cut off.** They took a share of the connection, but their bytes are left out, as rule 7 asks. On `1000:100000 1000:400000 1000:400000 1000:400000`, take `download:1:0:1000:100000 download:2:0:3000:366666 download:3:0:3000:366666 download:4:0:3000:366666`, ending at 3000. The phone received 400,000 bytes a second throughout, and SESSION says 100,000. `all+parallel:4`, which is what the app did, replays its 1,000 ms of waiting as 4,000. For simulated phones of this kind, COMPARE overstated the waiting by up to 34% when readers skimmed, and 44% when they left early.
+3. **Scrolling below the last panel counts as reading.** On two panels of `1000:100000`, `download:1:0:1000:100000 download:2:1000:2000:100000 scroll:5000:1000 scroll:9000:2000`, ending at 12000, has a pace of 250. Add ten more screens, 200 ms apart, as when a reader flicks through the comments, and it's 1,200. A screen with no panel on it is taken as finished. Should it be left out, or should apps stop reporting there?
+
+### What I tried, on the built server
+- 600 sessions from simulated phones whose true waiting under six rules was known, with readers who step, scroll smoothly, skim or leave early. SESSION's waiting was always exact. For apps that fetch one at a time, COMPARE's totals were within 8%, and mostly within 1%.
+- A million sessions of one episode, from 200 gateways at once. COMPARE and SHRINK each took 15 s, with the right totals, and COMPARE gave them again after a kill.
+- A SHRINK of 22 minutes, which is past both the idle limit and the processor limit. It finished, and so did a request that came in two parts behind it.
+- Writes that really fail, under a limit on file size. Uploads got `ERR down`, queries went on, and each repeat was saved once when the limit was lifted.
+- Flipped bits in the store's table files, and tables cut short or removed in use. COMPARE gave `ERR down` or the right answer, and never a wrong one.
+- Upgrades after a kill, from the builds before first bytes and before `pace:N`, with 500 large sessions. Every answer was as before, and every line could be sent again. Going back to the build before first bytes was refused, and lost nothing.
+- Too little memory for a report, such as 32 rules on the million sessions with `STET_MEMORY=256M`. That connection is reset with no `ERR down`, which is the library's way. Where I uploaded meanwhile, every upload succeeded.
+- Clients that half-close, send a byte at a time, use CRLF or tabs, speak HTTP, or send 20,000 lines before they read. Replies piped back in, names such as `OK` and `../x`, and paging through over 4,000 names in mixed scripts.
