@@ -613,6 +613,48 @@ test "a session with no speed can still have a latency" {
   })
 }
 
+// Uploads an episode whose panels each fill the screen, with one closed session.
+fn upload_even(sent: Str, end: Int, panels: Int = 40) {
+  upload([
+    "EPISODE tower{" 1000:100000".repeat(panels)}",
+    "OPEN tower ann 1000",
+    "EVENTS tower ann 1 {sent}",
+    "CLOSE tower ann 1 {end}",
+  ])
+}
+
+test "pictures that are asked for at once and come in turn have no latency" {
+  downloads = List.filled_by(40, at => "download:{at + 1}:0:{(at + 1) * 500}:100000:{at * 500}")
+  scrolls = List.filled_by(39, at => "scroll:{3500 + at * 3000}:{(at + 1) * 1000}")
+  with_server(() => {
+    upload_even((downloads + scrolls).join(" "), 120_500)
+    lines = answer_lines("SESSION tower ann")
+    expect lines[0] == "time total_ms=120500 wait_ms=500"
+    expect lines[2] == "speed bytes_per_s=200000"
+    expect waits_under("all") == [500]
+  })
+}
+
+test "the first picture in a queue gives the latency" {
+  first_two = "download:1:0:600:100000:100 download:2:0:1100:100000:600"
+  with_server(() => {
+    upload_even("{first_two} download:3:0:1600:100000:1100 download:4:0:2100:100000:1600", 3000)
+    expect answer_lines("SESSION tower ann")[2] == "speed bytes_per_s=200000 latency_ms=100"
+    expect waits_under("visible") == [600]
+  })
+}
+
+test "a wait counts if it only touches another's receiving, or if that one was cut off" {
+  together = "download:1:0:1400:100000:400 download:2:100:1400:100000:400"
+  later = "download:3:1400:2900:100000:1900 download:4:2000:2900:100000:2050"
+  cut_off = each("", "download:5:0:1500:99999:0")
+  with_server(() => {
+    upload_even("{together} {later} {cut_off}", 3000)
+    expect answer_lines("SESSION tower ann")[2] == "speed bytes_per_s=200000 latency_ms=400"
+    expect waits_under("visible") == [900]
+  })
+}
+
 // ## Options
 
 test "with no latency to hide, fetching several at once only delays the first picture" {
