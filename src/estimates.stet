@@ -37,12 +37,24 @@ pub fn speed(timeline: Timeline) -> Rate? {
   throughput(telling_downloads(timeline))
 }
 
+// Whether one of the downloads was receiving in some millisecond of this one's wait for a first
+// byte.
+spec fn is_queued(download: Download, downloads: [Download]) -> Bool {
+  any other in downloads {
+    max(download.start, other.first_byte()) < min(download.first_byte(), other.end)
+  }
+}
+
+spec fn unqueued(downloads: [Download]) -> [Download] {
+  downloads.filter(download => not is_queued(download, downloads))
+}
+
 // The median of those downloads' waits for their first byte.
 pub fn latency(timeline: Timeline) -> Time {
   claim if timeline.finished().is_empty() {
-    result == median_latency(timeline.downloads)
+    result == median_latency(unqueued(timeline.downloads))
   } else {
-    result == median_latency(timeline.finished())
+    result == median_latency(unqueued(timeline.finished()))
   }
 
   median_latency(telling_downloads(timeline))

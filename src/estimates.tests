@@ -51,6 +51,21 @@ test "every download counts toward latency until a whole picture has come in tim
   expect latency(recorded("{unfinished} download:1:0:100000:1000:5")) == 5
 }
 
+test "however many pictures queue behind the first, they add nothing to its latency" (
+  first_wait: SmallTime,
+  queue: List<(SmallTime, Small)>,
+) {
+  // Each is asked for while the first is under way, and begins to come as the one before it ends.
+  var now = first_wait + 21
+  var sent = "download:1:0:{now}:1000:{first_wait}"
+  for (start, length) in queue {
+    sent.add(" download:2:{start}:{now + length}:3000:{now}")
+    now += length
+  }
+
+  expect latency(recorded(sent)) == first_wait
+}
+
 test "busy time matches a look at every millisecond" (sample: Sample) {
   downloads = sample.recorded().downloads
   times = List.filled_by(40, time => time)

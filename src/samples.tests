@@ -149,9 +149,17 @@ pub fn Sample.speed(self, tick_ms: Int) -> Int? {
   if bytes == 0 { none } else { divide_up(bytes * 1000, max(busy_ticks * tick_ms, 1)) }
 }
 
-// The shortest wait for a first byte that's enough for half of the downloads.
+// The shortest wait for a first byte that's enough for half of the downloads, leaving out those
+// that waited through a tick in which one was receiving.
 pub fn Sample.latency(self, tick_ms: Int) -> Int {
-  attempts = @counted()
+  counted = @counted()
+  attempts = counted.filter(sent => {
+    waiting_ticks = List.filled_by(sent.latency_ms, waited => sent.start + waited)
+    not waiting_ticks.any(time => {
+      counted.any(other => other.start + other.latency_ms <= time < other.end)
+    })
+  })
+
   var ticks = 0
   while 2 * attempts.count(sent => sent.latency_ms <= ticks) < attempts.size { ticks += 1 }
 
