@@ -13,6 +13,7 @@
 7. Once a session has downloaded a whole picture by its end, no download that was cut off or ended after the session changes its speed, its latency, or any replay of it.
 8. A replayed app never has more downloads under way than its `+parallel:N` allows, nor two of one panel, and together they never receive faster than the session's speed.
 9. `pace:N` never reaches less than one screen ahead.
+10. A wait for a first byte never counts toward latency if another of the downloads that speed goes by was receiving during it.
 
 ## Other rules
 - There are two roles: a gateway's token can only send, and the publisher's can only read. Gateways are the publisher's own and trusted. So one may add to or close any open session, and may learn from a refusal that a name is in use, or whether a guess matches what's saved.
@@ -23,7 +24,7 @@
 - A picture's bytes are viewed once, if it's on screen for a millisecond after it has arrived. Downloads that were cut off, repeated or of a cached panel are wasted. Parts aren't joined, so an app reports a resumed download as one.
 - A download's first byte is from its start to its end. Leaving it off is the same event as giving the start, also in a batch that's sent again.
 - Speed goes by the downloads that brought their whole picture and ended no later than the session did, including repeats and those of a cached panel. If a session has none, all of its downloads count. It's their bytes over the time in which any of them was running, each from its first byte, and is rounded up to a whole byte a second. One whose first byte is at its end adds its bytes, and no time.
-- Latency is the median time from start to first byte of those same downloads, the lower one of an even number, or 0 with none. SESSION gives it unless it's 0, even if the speed is `unknown`.
+- Latency is the median time from start to first byte of those same downloads, the lower one of an even number, or 0 with none. A wait is left out if another of them was receiving in any millisecond of it. A download receives from its first byte until just before its end, so one whose first byte is at its end never does, and a wait of 0 always counts. SESSION gives it unless it's 0, even if the speed is `unknown`.
 - A download that's left out of speed is still counted as wasted, with all the bytes that it reports, even if it ended after the session did.
 - Pace is the pixels scrolled down over the time spent on finished screens, and is `unknown` with no pixels. A look that ends in a move back of at most a tenth of the screen's height adds its time, and no pixels. Larger moves back, jumps of over a screen, screens that stayed blank and looks of over 30 seconds are left out. Each move back is judged alone, and the flick after a break counts.
 - A replayed reader visits the same positions, waits at each until its pictures arrive, and then reads for as long as they really did.

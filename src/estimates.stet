@@ -49,7 +49,7 @@ spec fn unqueued(downloads: [Download]) -> [Download] {
   downloads.filter(download => not is_queued(download, downloads))
 }
 
-// The median of those downloads' waits for their first byte.
+// The median of those downloads' waits for their first byte, where they can't have been in a queue.
 pub fn latency(timeline: Timeline) -> Time {
   claim if timeline.finished().is_empty() {
     result == median_latency(unqueued(timeline.downloads))
@@ -57,7 +57,56 @@ pub fn latency(timeline: Timeline) -> Time {
     result == median_latency(unqueued(timeline.finished()))
   }
 
-  median_latency(telling_downloads(timeline))
+  median_latency(without_queued(telling_downloads(timeline)))
+}
+
+// An app that asks for several pictures at once may get them in turn, so a wait says nothing about
+// latency if another download was receiving during it.
+fn without_queued(downloads: [Download]) -> List<Download> {
+  claim result == unqueued(downloads)
+
+  // There's always a wait to go by, since nothing receives before the earliest first byte.
+  claim result.is_empty() == downloads.is_empty()
+
+  var receivers = downloads.filter(download => download.first_byte() < download.end)
+  receivers.sort_by_int(download => download.first_byte())
+
+  // The first n receivers have all ended by `ended_by[n]`.
+  var ended_by: List<Int> = [0]
+  for at, receiver in receivers {
+    invariant ended_by.size == at + 1
+    invariant every count, end in ended_by {
+      every time: Size {
+        (end <= time) == receivers[..count].all(each => each.end <= time)
+      }
+    }
+
+    ended_by.push(max(ended_by[at], receiver.end))
+  }
+
+  prove every each in receivers { each.first_byte() < each.end and downloads.has(each) }
+  prove every each in downloads { each.first_byte() >= each.end or receivers.has(each) }
+  var kept = List<Download>()
+  for at, download in downloads {
+    invariant kept == downloads[..at].filter(each => not is_queued(each, downloads))
+
+    earlier = receivers.partition_point(other => other.first_byte() < download.first_byte())
+    prove every index, other in receivers {
+      (index < earlier) == (other.first_byte() < download.first_byte())
+    }
+
+    prove is_queued(download, downloads) == is_queued(download, receivers)
+    prove is_queued(download, receivers)
+      == (download.latency_ms > 0 and ended_by[earlier] > download.start)
+    if download.latency_ms == 0 or ended_by[earlier] <= download.start { kept.push(download) }
+  }
+
+  spec first = downloads.min_by(download => download.first_byte())
+  prove if first is some(download) {
+    not is_queued(download, downloads) and downloads.has(download)
+  }
+
+  kept
 }
 
 fn median_latency(downloads: [Download]) -> Time {

@@ -51,6 +51,22 @@ test "every download counts toward latency until a whole picture has come in tim
   expect latency(recorded("{unfinished} download:1:0:100000:1000:5")) == 5
 }
 
+test "a wait is left out if another download was receiving in even one millisecond of it" {
+  // The second download waits from 1000 until 1050, and the first waits for longer.
+  (first, latency_ms) = each(
+    ("0:1000:1000:900", 50),
+    ("0:1001:1000:900", 900),
+    ("0:2000:1000:1049", 1049),
+    ("0:2000:1000:1050", 50),
+    ("0:1020:1000:1020", 50),
+  )
+  expect latency(recorded("download:1:{first} download:2:1000:2000:3000:1050")) == latency_ms
+}
+
+test "a wait of 0 counts, whatever else is receiving" {
+  expect latency(recorded("download:1:0:2000:1000:100 download:2:500:900:3000")) == 0
+}
+
 test "however many pictures queue behind the first, they add nothing to its latency" (
   first_wait: SmallTime,
   queue: List<(SmallTime, Small)>,

@@ -137,6 +137,17 @@ def check_most_first_bytes():
     assert publisher.ask("COMPARE laggy all+parallel:16")[2].startswith("all+parallel:16 wait_ms=50000 ")
 
 
+def check_longest_queue():
+    # All are asked for at once. The first byte comes after 70 ms, and then they come in a scrambled order, 10 ms each.
+    gateway, publisher = Client("gateway"), Client("publisher")
+    gateway.upload("EPISODE queued 1000:1000")
+    first_bytes = [70 + n * 7919 % 100_000 * 10 for n in range(100_000)]
+    events = [f"download:1:0:{first + 10}:1000:{first}" for first in first_bytes]
+    gateway.upload(f"CLOSE queued ann {gateway.upload_events('queued ann', 1000, events, per_batch=1000)} 1000070")
+    assert publisher.ask("SESSION queued ann")[2] == "speed bytes_per_s=100000 latency_ms=70"
+    assert publisher.ask("COMPARE queued all")[2].startswith("all wait_ms=80 ")
+
+
 def check_fastest_pace():
     # Ann reads the tallest screen in a millisecond, and the tallest episode 99 times over.
     gateway, publisher = Client("gateway"), Client("publisher")
@@ -233,6 +244,7 @@ try:
     check_most_downloads_and_wobbles()
     check_most_dropped_downloads()
     check_most_first_bytes()
+    check_longest_queue()
     check_fastest_pace()
     check_longest_report()
     upload_many_sessions()
