@@ -786,6 +786,25 @@ test "with no pace to go by, a rule by pace loads one screen ahead" {
   })
 }
 
+test "a scroll just before the end doesn't change what a rule by pace had loaded" {
+  last_top = each(1100, 2000)
+  with_server(() => {
+    first_screen = "cached:2 cached:3 download:1:10000:10100:100000 scroll:10000:1000"
+    upload_even("{first_screen} scroll:11000:{last_top}", 11_001)
+    expect waits_under("pace:10") == [100]
+    expect field_under("pace:10", "wasted_bytes") == [1000]
+  })
+}
+
+test "a rule by pace doesn't take a screen that stayed blank for reading, however long" {
+  ms = each(3000, 20_000)
+  with_server(() => {
+    upload_even("cached:2 download:1:{ms}:{ms + 100}:100000 scroll:{ms}:1000", ms + 9000)
+    expect waits_under("pace:20 screens:1") == [100, 100]
+    expect field_under("pace:20 screens:1", "wasted_bytes") == [100_000, 100_000]
+  })
+}
+
 // ## Uploads in any order
 
 // One name begins the other, so that their rows lie side by side.
