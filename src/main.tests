@@ -957,7 +957,7 @@ fn as_replayed(sample: Sample, plan: Plan) -> Measured { replay_resized(sample, 
 fn replay_resized(sample: Sample, resized: Sample, plan: Plan) -> Measured {
   speed = sample.speed(1) else panic("no speed")
   (stays, downloads, wait_ms) =
-    step_by_step(resized, sample.visits(1), speed, sample.latency(1), plan)
+    step_by_step(resized, sample.visits(1), sample.looks(1), speed, sample.latency(1), plan)
   Measured { wait_ms, used: usage.measure(Timeline { ..resized.recorded(), stays, downloads }) }
 }
 

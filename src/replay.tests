@@ -60,8 +60,14 @@ fn script_for(sample: Sample, network: Network) -> Script {
 fn check_against_model(sample: Sample, tick: Tick, script: Script, plan: Plan) {
   layout = sample.recorded().layout
   outcome = run(script, layout, plan)
-  (stays, downloads, wait_ms) =
-    step_by_step(sample, sample.visits(tick.ms), script.speed, script.latency_ms, plan)
+  (stays, downloads, wait_ms) = step_by_step(
+    sample,
+    sample.visits(tick.ms),
+    sample.looks(tick.ms),
+    script.speed,
+    script.latency_ms,
+    plan,
+  )
   expect Timeline { ..outcome.timeline, downloads: as_begun(outcome.timeline.downloads) }
     == Timeline { layout, stays, downloads, cached: script.cached }
   expect outcome.wait_ms == wait_ms
@@ -218,6 +224,46 @@ test "a rule by pace doesn't know how fast the reader will go on" {
   recorded = with_no_blanks("scroll:2000:1000 scroll:4000:2000 {later}", 31_000)
   expect requests_before(4100, replayed_under(Plan { rule: :pace(4) }, recorded))
     == [(0, 0), (1, 1), (2, 2001), (3, 2002), (4, 4001)]
+}
+
+// A scroll, in tenths of the screen. It may be a wobble, a move back or a jump.
+type Stride = Int where -4 <= it <= 12
+
+// The session is also closed just after each scroll, so that its pace can't know of any later one.
+// There are forty panels of 200 pixels, which the recorded app gets at any time, and the replayed
+// one almost at once. A look lasts up to 32.5 seconds.
+test "at each scroll, a rule by pace goes by the pace of the session if it had ended there" (
+  arrivals: [SmallTime; 5],
+  moves: List<(SmallTime, Stride)>,
+  seconds: Small,
+) {
+  panels = "200:1 ".repeat(40)
+  var sent = "", now = 0, top = 0
+  for panel in 0..40 {
+    arrival = arrivals[panel / 3 % 5] * 1600
+    sent.add(" download:{panel + 1}:{arrival}:{arrival}:1")
+  }
+
+  var reaches: List<(Int, Int)> = [(0, 2000)]
+  for (ticks, stride) in moves.filter(move => move.1 != 0) {
+    now += 500 + ticks * 1600
+    top += 100 * stride
+    sent.add(" scroll:{now}:{top}")
+    pace: Int = estimates.pace(session(panels, 1000, sent, now + 1)) else 0
+    reaches.push((top, top + 1000 + max(10 * seconds * pace, 1000)))
+  }
+
+  outcome =
+    replayed_under(Plan { rule: :pace(10 * seconds) }, session(panels, 1000, sent, now + 500))
+  var wanted = Set<Int>()
+  for at, (from, to) in reaches {
+    for panel in 0..40 {
+      if from < 200 * (panel + 1) and 200 * panel < to { wanted.add(panel) }
+    }
+
+    requests = requests_before(outcome.timeline.stays[at].to, outcome)
+    expect Set.of(requests.map(request => request.0)) == wanted
+  }
 }
 
 test "a rule by pace counts a wobble's look, and no move back, jump or break" {

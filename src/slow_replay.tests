@@ -33,7 +33,7 @@ fn panels_between(sample: Sample, top: Int, bottom: Int) -> List<Int> {
 }
 
 // README.md's table of rules. `history` is where the screen was in each millisecond so far, and
-// `looks` are the replay's own until now.
+// `looks` are the recording's, up to the one that has just ended.
 fn wanted_panels(sample: Sample, rule: Rule, history: [Int], looks: [Look], top: Int) -> List<Int> {
   bottom = top + sample.screen
   match rule {
@@ -112,17 +112,18 @@ pub fn as_begun(downloads: [Download]) -> List<Download> {
 pub fn step_by_step(
   sample: Sample,
   visits: [Visit],
+  looks: [Look],
   speed: Int,
   latency_ms: Int,
   plan: Plan,
 ) -> (List<Stay>, List<Download>, Int) {
   has = List.filled_by(5, panel => sample.steps.has(:cache(panel + 1)))
   var phone = Phone { sample, speed, latency_ms, has }
-  var stays = List<Stay>(), history = List<Int>(), looks = List<Look>(), wait_ms = 0
-  for visit in visits {
+  var stays = List<Stay>(), history = List<Int>(), wait_ms = 0
+  for at, visit in visits {
     from = phone.now
     on_screen = panels_between(sample, visit.top, visit.top + sample.screen)
-    wanted = wanted_panels(sample, plan.rule, history, looks, visit.top)
+    wanted = wanted_panels(sample, plan.rule, history, looks[..at], visit.top)
     if plan.cancels { phone.keep_only(wanted) }
     var read_ms = 0
     while read_ms < visit.reading_ms and visit.patience_ms != phone.now - from {
@@ -133,7 +134,6 @@ pub fn step_by_step(
     }
 
     stays.push(Stay { top: visit.top, from, to: phone.now })
-    looks.push(Look { top: visit.top, ms: phone.now - from, clear_ms: read_ms })
   }
 
   phone.keep_only([])
