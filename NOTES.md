@@ -1,12 +1,12 @@
 # Notes
 
 ## Open questions
-- **Is the pace so far what `pace:N` should go by?** The ticket says "the reader's pace". The one that SESSION prints comes from the whole session, so using it would show a rule future scrolling, against rule 3. So `pace:N` goes by the pace up to each scroll, and always begins at one screen. The ticket's cases come out the same either way. An app that remembers a reader's pace from earlier episodes could do better than this replay.
+None.
 
 ## What must always hold
 1. A slow download counts as waiting only while its panel is on screen.
 2. Blanks that overlap count once, so nobody waits for longer than their session lasts.
-3. A replayed rule never sees future scrolling, so what its app begins or drops never depends on it.
+3. A replayed rule never sees future scrolling, and how far `pace:N` reaches at a scroll never depends on the recording's later scrolling. The limit is a screen that stayed blank. The replayed reader's time there is estimated from their next scroll and the whole session's pace, and `seconds:N` sees that time once it has passed.
 4. Every downloaded byte, recorded or replayed, is counted as either viewed or wasted, and never as both.
 5. What the server has confirmed is never lost, and a line that a gateway sends twice counts once.
 6. Only a gateway can add data, and only the publisher can read it.
@@ -30,7 +30,7 @@
 - A replayed reader visits the same positions, waits at each until its pictures arrive, and then reads for as long as they really did.
 - Where a reader left a screen that was still blank, a replay has them read what they next scrolled past, up to one screen, at their pace. They never stay longer than they really did, even if it's still blank, and with no pace they stay just that long.
 - A rule's reach is worked out at each scroll, and holds until the next. So `seconds:N` doesn't reach less far while the reader pauses.
-- `pace:N` goes by the pace that its own app could measure: that of the replay so far, including the look that this scroll ends. So it leaves out the replay's blanks, and not the recording's. Where a screen stayed blank in the recording and is finished in the replay, it sees the reading time that the replay gives the reader there, as `seconds:N` does. The pace is rounded up before it's multiplied by N.
+- At each scroll, `pace:N` goes by the looks that SESSION's pace counts, up to and including the one that this scroll ends. So it leaves out a screen that stayed blank in the recording, even if it's finished in the replay. The pace is rounded up before it's multiplied by N.
 - A replayed app keeps its cached panels, and never looks above the screen. Whenever it has fewer downloads under way than `+parallel:N` allows, it begins the topmost panel that it wants, lacks and isn't already fetching.
 - A replayed download takes a place, but receives nothing, until the latency has passed. In each millisecond, those that are receiving share the speed equally, in whole bytes a second, and the topmost of them gets any remainder. A picture arrives at the end of the millisecond that completes it, and the rest of its share of that millisecond is lost.
 - With `+cancel`, each scroll drops the downloads whose panels the rule no longer wants, above the screen or beyond its reach, and frees their places at once. A picture that arrives just as the reader scrolls is kept. A dropped panel that's wanted again begins from nothing, latency and all. Without `+cancel`, the app finishes what it began.

@@ -1,5 +1,4 @@
 // Estimates a session's connection speed and latency, and its reader's natural pace.
-import ./episode { Height }
 import ./events { Time }
 import ./timeline { Download, Timeline }
 import ./waiting
@@ -153,83 +152,73 @@ fn busy_time(downloads: [Download]) -> Int {
   total
 }
 
-// A stay that had a finished screen for `clear_ms`, and ended in a scroll of `distance`.
-pub spec data Look { clear_ms: Int, distance: Int }
+// A stay that had a finished screen for `clear_ms`, and ended in a scroll of `distance`, if in any.
+pub spec data Look { clear_ms: Int, distance: Int? }
 
-// There's one for each stay but the last, which no scroll ends.
 pub spec fn looks_in(timeline: Timeline) -> [Look] {
   stays = timeline.stays
-  range_list(0, max(stays.size - 1, 0)).map(at => Look {
+  range_list(0, stays.size).map(at => Look {
     clear_ms: stays[at].to - stays[at].from - waiting.blank_ms(timeline, stays[at]),
-    distance: stays[at + 1].top - stays[at].top,
+    distance: if at + 1 < stays.size { stays[at + 1].top - stays[at].top } else { none },
   })
 }
 
 spec fn Look.is_reading(self, screen: Int) -> Bool {
-  0 < @clear_ms <= 30_000 and @distance <= screen and -10 * @distance <= screen
+  0 < @clear_ms <= 30_000
+    and @distance is some(pixels)
+    and pixels <= screen
+    and -10 * pixels <= screen
 }
 
 spec fn pixels_read(looks: [Look], screen: Int) -> Int {
-  looks.sum(look => if look.is_reading(screen) and look.distance > 0 { look.distance } else { 0 })
+  looks.sum(look => if look.is_reading(screen) { max(look.distance else 0, 0) } else { 0 })
 }
 
 spec fn ms_read(looks: [Look], screen: Int) -> Int {
   looks.sum(look => if look.is_reading(screen) { look.clear_ms } else { 0 })
 }
 
-pub spec fn per_second(pixels: Int, ms: Int) -> Int {
-  if ms > 0 { (1000 * pixels).ceil_div(ms) } else { 0 }
-}
-
 // NOTES.md's rule for pace, which gives 0 here if there's none.
 pub spec fn pace_of(looks: [Look], screen: Int) -> Int {
-  per_second(pixels_read(looks, screen), ms_read(looks, screen))
+  ms = ms_read(looks, screen)
+  if ms > 0 { (1000 * pixels_read(looks, screen)).ceil_div(ms) } else { 0 }
 }
 
-// The pixels that the reader scrolled down, and the time that they had a finished screen to read.
-pub data Reading { pixels: Size = 0, ms: Size = 0 }
+// The reader's pace so far, as each stay began and then as the session ended. It's the pixels that
+// they scrolled down, over the time that they had a finished screen to read.
+pub fn paces(timeline: Timeline) -> List<Rate?> {
+  claim result.size == timeline.stays.size + 1
+  claim every at, so_far in result {
+    (so_far else 0) == pace_of(looks_in(timeline)[..at], timeline.layout.screen)
+  }
 
-pub spec fn Reading.is_total_of(self, looks: [Look], screen: Int) -> Bool {
-  @pixels == pixels_read(looks, screen) and @ms == ms_read(looks, screen)
-}
+  screen = timeline.layout.screen
+  blank_ms = waiting.by_stay(timeline)
+  spec looks = looks_in(timeline)
+  var found: List<Rate?> = [none], pixels = 0, ms = 0
+  for at, stay in timeline.stays {
+    invariant pixels == pixels_read(looks[..at], screen) and ms == ms_read(looks[..at], screen)
 
-// Adds a look that had a finished screen for `clear_ms`, and ended in a scroll of `distance`.
-// Scrolling over blanks, going back, skipping more than a screen and taking a break aren't reading.
-// But a move back of up to a tenth of the screen is a thumb's wobble, so the look before it counts.
-pub fn Reading.add(edit self, clear_ms: Int, distance: Int, screen: Height) {
-  claim every looks: [Look] {
-    if (old self).is_total_of(looks, screen) {
-      @is_total_of(looks + [Look { clear_ms, distance }], screen)
+    // Scrolling over blanks, going back, skipping more than a screen and taking a break aren't
+    // reading. But a move back of up to a tenth of the screen is a thumb's wobble, so the look
+    // before it counts.
+    clear_ms = stay.to - stay.from - blank_ms[at]
+    if timeline.scroll_after(at) is some(distance)
+        and -(screen / 10) <= distance <= screen
+        and 0 < clear_ms <= longest_look_ms {
+      pixels += max(distance, 0)
+      ms += clear_ms
     }
+
+    found.push(rate(pixels, ms))
   }
 
-  if -(screen / 10) <= distance <= screen and 0 < clear_ms <= longest_look_ms {
-    @pixels += max(distance, 0)
-    @ms += clear_ms
-  }
-}
-
-pub fn Reading.pace(self) -> Rate? {
-  claim (result else 0) == per_second(@pixels, @ms)
-
-  rate(@pixels, @ms)
+  found
 }
 
 // The reader's pace over a whole session.
 pub fn pace(timeline: Timeline) -> Rate? {
   claim (result else 0) == pace_of(looks_in(timeline), timeline.layout.screen)
 
-  stays = timeline.stays
-  screen = timeline.layout.screen
-  blank_ms = waiting.by_stay(timeline)
-  spec looks = looks_in(timeline)
-  var reading = Reading {}
-  for at in 0..max(stays.size - 1, 0) {
-    invariant reading.is_total_of(looks[..at], screen)
-
-    stay = stays[at]
-    reading.add(stay.to - stay.from - blank_ms[at], stays[at + 1].top - stay.top, screen)
-  }
-
-  reading.pace()
+  paces(timeline)[timeline.stays.size]
 }

@@ -1,5 +1,5 @@
 // The rules for loading ahead. A rule is given only what an app would know as the reader scrolls.
-import ./estimates { Reading, per_second }
+import ./estimates { Rate }
 import ./events { Position }
 import ./layout { Layout }
 import ./timeline { Stay, is_unbroken }
@@ -73,10 +73,9 @@ spec fn distance_in(past: [Stay], top: Int, ms: Int) -> Int {
   if past.first_where(stay => then < stay.to) is some(stay) { top - stay.top } else { 0 }
 }
 
-// The reader has just scrolled to `top`, after the stays in `past`, and `reading` is what they read
-// in those. The app then wants the panels from the top of the screen up to the result, not
-// including it.
-pub fn Rule.reach(self, layout: Layout, past: [Stay], reading: Reading, top: Position) -> Size {
+// The reader has just scrolled to `top`, after the stays in `past`, and has read at `pace` so far.
+// The app then wants the panels from the top of the screen up to the result, not including it.
+pub fn Rule.reach(self, layout: Layout, past: [Stay], pace: Rate?, top: Position) -> Size {
   // Every rule loads what's on screen.
   claim result >= layout.visible(top).end
 
@@ -86,7 +85,7 @@ pub fn Rule.reach(self, layout: Layout, past: [Stay], reading: Reading, top: Pos
   claim result <= layout.panels.size
   claim if is_unbroken(past) {
     every panel in 0..layout.panels.size {
-      (panel < result) == @covers(layout, past, per_second(reading.pixels, reading.ms), top, panel)
+      (panel < result) == @covers(layout, past, pace else 0, top, panel)
     }
   }
 
@@ -99,8 +98,8 @@ pub fn Rule.reach(self, layout: Layout, past: [Stay], reading: Reading, top: Pos
       layout.count_above(bottom + max(recent_distance(past, top, count * 1000), layout.screen))
     }
     :pace(count) => {
-      pace = reading.pace() else return layout.count_above(bottom + layout.screen)
-      layout.count_above(bottom + max(count * pace, layout.screen))
+      known = pace else return layout.count_above(bottom + layout.screen)
+      layout.count_above(bottom + max(count * known, layout.screen))
     }
     :all => layout.panels.size
   }

@@ -1,8 +1,8 @@
 import ./samples { session }
 
 // There are twenty panels of 500 pixels, and the screen shows two.
-fn reach_of(rule: Rule, past: [Stay], top: Int, reading: Reading = Reading {}) -> Int {
-  rule.reach(session("500:1 ".repeat(20), 1000, "cached:1", 0).layout, past, reading, top)
+fn reach_of(rule: Rule, past: [Stay], top: Int, pace: Rate? = none) -> Int {
+  rule.reach(session("500:1 ".repeat(20), 1000, "cached:1", 0).layout, past, pace, top)
 }
 
 test "each rule reaches its own distance below the screen" {
@@ -37,10 +37,5 @@ test "a rule in seconds reaches further for a faster reader" {
 
 test "a rule by pace reaches as far as the reader reads, or a screen if that's more" {
   (seconds, reach) = each((1, 4), (2, 4), (3, 5), (4, 6), (1000, 20))
-  expect reach_of(:pace(seconds), [], 0, Reading { pixels: 1000, ms: 2000 }) == reach
-}
-
-test "a pace is rounded up before it's multiplied" {
-  (pixels, reach) = each((30, 4), (31, 6))
-  expect reach_of(:pace(1000), [], 0, Reading { pixels, ms: 30_000 }) == reach
+  expect reach_of(:pace(seconds), [], 0, 500) == reach
 }

@@ -1,5 +1,5 @@
 // Takes the waiting out of a recorded session, which leaves what its reader would do in a replay.
-import ./estimates { Rate }
+import ./estimates { Rate, looks_in, pace_of }
 import ./events { Position }
 import ./layout { Span }
 import ./timeline { Stay, Timeline }
@@ -9,7 +9,13 @@ pub type Length = Int where it >= 1
 
 // The reader scrolls to `top`, waits for its pictures, and then reads. If they really moved on
 // while it was still blank, they have `patience_ms`, and never stay for longer than that.
-pub data Stop { top: Position, visible: Span, reading_ms: Length, patience_ms: Length? }
+pub data Stop {
+  top: Position,
+  visible: Span,
+  pace_so_far: Rate?,  // This is the recording's, since `reading_ms` may be an estimate.
+  reading_ms: Length,
+  patience_ms: Length?,
+}
 
 spec fn is_stop_for(stop: Stop, stay: Stay, recorded: Timeline) -> Bool {
   stay_ms = stay.to - stay.from
@@ -32,6 +38,11 @@ pub fn stops(recorded: Timeline) -> List<Stop> {
   claim result.size == recorded.stays.size
   claim every at, stay in recorded.stays { is_stop_for(result[at], stay, recorded) }
 
+  // The pace at a stop goes by the looks before it, and no others.
+  claim every at, stop in result {
+    (stop.pace_so_far else 0) == pace_of(looks_in(recorded)[..at], recorded.layout.screen)
+  }
+
   // For a screen that stayed blank, the downloads matter only through the pace.
   claim every at, stop in result {
     if stop.patience_ms is not none {
@@ -41,20 +52,22 @@ pub fn stops(recorded: Timeline) -> List<Stop> {
   }
 
   blank_ms = waiting.by_stay(recorded)
-  pace = estimates.pace(recorded)
+  paces = estimates.paces(recorded)
+  pace = paces[recorded.stays.size]
   screen = recorded.layout.screen
   var found = List<Stop>()
   for at, stay in recorded.stays {
     stay_ms = stay.to - stay.from
     visible = recorded.layout.visible(stay.top)
+    pace_so_far = paces[at]
     if blank_ms[at] < stay_ms {
       reading_ms = stay_ms - blank_ms[at]
-      found.push(Stop { top: stay.top, visible, reading_ms, patience_ms: none })
+      found.push(Stop { top: stay.top, visible, pace_so_far, reading_ms, patience_ms: none })
       continue
     }
 
     reading_ms = time_to_read(recorded.stays, at, screen, pace)
-    found.push(Stop { top: stay.top, visible, reading_ms, patience_ms: stay_ms })
+    found.push(Stop { top: stay.top, visible, pace_so_far, reading_ms, patience_ms: stay_ms })
   }
 
   found

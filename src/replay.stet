@@ -3,10 +3,10 @@
 part proofs/replay
 
 import ./connection { Connection, Transfer, are_same_requests, keeps_to_speed }
-import ./estimates { Look, Rate, Reading, looks_in, pace_of }
+import ./estimates { Rate, looks_in }
 import ./events { PanelIndex, Time }
 import ./layout { Layout, Span }
-import ./loading { Places, Plan, Rule }
+import ./loading { Amount, Places, Plan, Rule }
 import ./reader { Stop }
 import ./timeline { Download, Stay, Timeline, is_unbroken }
 import ./waiting
@@ -57,16 +57,53 @@ pub proof fn script_ignores_unfinished(one: Timeline, other: Timeline) {
   prove estimates.pace(one) == estimates.pace(other)
 }
 
+// If two recordings are alike up to a scroll, `pace:N` reaches just as far at that scroll in both
+// replays, however their readers went on, and however long the replays took to get there.
+pub proof fn pace_ignores_later_scrolling(
+  one: Timeline,
+  other: Timeline,
+  at: Size,
+  count: Amount,
+  past: [Stay],
+  other_past: [Stay],
+) {
+  require identical(one.layout, other.layout) and at < one.stays.size and at < other.stays.size
+  require one.stays[..at] == other.stays[..at] and one.stays[at].top == other.stays[at].top
+  require every stay in one.stays[..at] {
+    every panel: Int, time: Int {
+      if time < stay.to {
+        one.has_picture(panel, time) == other.has_picture(panel, time)
+      }
+    }
+  }
+
+  claim if reader.stops(one) returns first and reader.stops(other) returns second {
+    Rule.pace(count).reach(one.layout, past, first[at].pace_so_far, first[at].top)
+      == Rule.pace(count).reach(other.layout, other_past, second[at].pace_so_far, second[at].top)
+  }
+
+  prove every before in 0..at {
+    waiting.blank_ms(one, one.stays[before]) == waiting.blank_ms(other, other.stays[before])
+  }
+
+  prove looks_in(one)[..at] == looks_in(other)[..at]
+}
+
 // The replayed session is a timeline like a recorded one, and is measured by the same code. The
 // wait is also added up along the way, which is much faster than measuring it.
 pub data Outcome { timeline: Timeline, wait_ms: Int }
 
 // Whether the rule asks for this panel when it's told only where the screen was as the download
-// began, the stays that were over by then, and the reader's pace in those.
-spec fn needs_no_foresight(download: Download, replayed: Timeline, rule: Rule) -> Bool {
+// began, the stays that were over by then, and the reader's pace so far.
+spec fn needs_no_foresight(
+  download: Download,
+  replayed: Timeline,
+  stops: [Stop],
+  rule: Rule,
+) -> Bool {
   any at, stay in replayed.stays {
     stay.from <= download.start < stay.to
-      and is_wanted(download.panel, at, replayed.stays, looks_in(replayed), replayed.layout, rule)
+      and is_wanted(download.panel, at, replayed.stays, stops, replayed.layout, rule)
   }
 }
 
@@ -89,27 +126,28 @@ spec fn is_in_line(panel: Int, time: Int, replayed: Timeline, places: Places) ->
       and every download in replayed.downloads { download.start != time or download.panel < panel })
 }
 
-// Whether the rule wants the panel during this stay, going by the stays and looks before it.
+// Whether the rule wants the panel during this stay, going by the stays before it and the pace so
+// far.
 spec fn is_wanted(
   panel: Int,
   at: Int,
   stays: [Stay],
-  looks: [Look],
+  stops: [Stop],
   layout: Layout,
   rule: Rule,
 ) -> Bool {
   0 <= at < stays.size
-    and at <= looks.size
+    and at < stops.size
     and 0 <= panel < layout.panels.size
     and layout.edges[panel + 1] > stays[at].top
-    and rule.covers(layout, stays[..at], pace_of(looks[..at], layout.screen), stays[at].top, panel)
+    and rule.covers(layout, stays[..at], stops[at].pace_so_far else 0, stays[at].top, panel)
 }
 
 // A rule could also use the future by passing over the panels that the reader won't get to.
-spec fn skips_nothing(replayed: Timeline, plan: Plan) -> Bool {
+spec fn skips_nothing(replayed: Timeline, stops: [Stop], plan: Plan) -> Bool {
   every at, stay in replayed.stays {
     every panel in 0..replayed.layout.panels.size {
-      if is_wanted(panel, at, replayed.stays, looks_in(replayed), replayed.layout, plan.rule) {
+      if is_wanted(panel, at, replayed.stays, stops, replayed.layout, plan.rule) {
         every time in stay.from..stay.to { is_in_line(panel, time, replayed, plan.places) }
       }
     }
@@ -141,17 +179,11 @@ spec fn repeats_nothing(
 
 // An app that cancels keeps just the downloads that its rule wants, going by the scrolling so far.
 // Nothing else is cut off before the reader leaves.
-spec fn drops_just_the_unwanted(replayed: Timeline, plan: Plan) -> Bool {
+spec fn drops_just_the_unwanted(replayed: Timeline, stops: [Stop], plan: Plan) -> Bool {
   every at, stay in replayed.stays {
     every download in replayed.downloads {
-      is_still_wanted = is_wanted(
-        download.panel,
-        at,
-        replayed.stays,
-        looks_in(replayed),
-        replayed.layout,
-        plan.rule,
-      )
+      is_still_wanted =
+        is_wanted(download.panel, at, replayed.stays, stops, replayed.layout, plan.rule)
       is_kept = download.start < stay.to and stay.from < download.end
       is_cut_off = stay.from <= download.end < stay.to and not is_whole(download, replayed.layout)
       (if is_kept and plan.cancels { is_still_wanted })
@@ -167,10 +199,10 @@ pub fn run(script: Script, layout: Layout, plan: Plan) -> Outcome {
   claim is_unbroken(result.timeline.stays)
   claim result.timeline.stays.map(stay => stay.top) == script.stops.map(stop => stop.top)
   claim every download in result.timeline.downloads {
-    needs_no_foresight(download, result.timeline, plan.rule)
+    needs_no_foresight(download, result.timeline, script.stops, plan.rule)
   }
 
-  claim skips_nothing(result.timeline, plan)
+  claim skips_nothing(result.timeline, script.stops, plan)
 
   // The running total is just what measuring the replay would give.
   claim result.wait_ms == waiting.all_blank_ms(result.timeline)
@@ -184,56 +216,34 @@ pub fn run(script: Script, layout: Layout, plan: Plan) -> Outcome {
   claim keeps_to_speed(result.timeline.downloads, script.speed)
 
   claim repeats_nothing(result.timeline.downloads, script.cached, layout, plan)
-  claim drops_just_the_unwanted(result.timeline, plan)
+  claim drops_just_the_unwanted(result.timeline, script.stops, plan)
   claim every download in result.timeline.downloads {
     download.start < download.end <= (result.timeline.stays.last()?.to else 0)
       and download.latency_ms == script.latency_ms
   }
 
   var app = App(script, layout, plan), stays = List<Stay>(), wait_ms = 0
-
-  // A rule goes by the pace so far, since that of the whole session would show it the future.
-  var reading = Reading {}, last_clear_ms = 0
   spec var spans = List<Span>()
-  spec var looks = List<Look>()
-  spec var clear_times = List<Int>()
   for stop in script.stops {
     invariant app.is_set_up(script, plan)
 
     // The stays so far are settled: the app followed its plan in them, and their waiting is
     // counted.
-    invariant are_wanted(spans, stays, looks, layout, plan.rule)
+    invariant are_wanted(spans, stays, script.stops, layout, plan.rule)
       and app.has_followed(stays, spans, layout)
     invariant wait_ms == app.waited(stays, layout)
 
-    // The pace so far is made of the looks that a scroll has ended, as they were in this replay.
-    invariant app.has_shown(stays, clear_times, layout)
-    invariant are_looks_of(looks, stays, clear_times)
-    invariant stays.is_empty() or clear_times.last() == last_clear_ms
-    invariant if plan.rule is :pace(_) { reading.is_total_of(looks, layout.screen) }
-
-    if stays.last() is some(last) {
-      if plan.rule is :pace(_) {
-        reading.add(last_clear_ms, stop.top - last.top, layout.screen)
-      }
-
-      spec looks = looks + [Look { clear_ms: last_clear_ms, distance: stop.top - last.top }]
-    }
-
     spec before = app
     from = app.now()
-    reach = plan.rule.reach(layout, stays, reading, stop.top)
+    reach = plan.rule.reach(layout, stays, stop.pace_so_far, stop.top)
     wanted = Span { first: stop.visible.first, end: reach }
     blank_ms = app.visit(stop, wanted, layout)
     wait_ms += blank_ms
     stay = Stay { top: stop.top, from, to: app.now() }
-    last_clear_ms = stay.to - stay.from - blank_ms
 
     proof one_more_stay(before, app, stays, spans, stay, wanted, layout)
     proof one_more_wait(before, app, stays, stay, blank_ms, layout)
-    proof one_more_shown(before, app, stays, clear_times, stay, blank_ms, layout)
     stays.push(stay)
-    spec clear_times = clear_times + [last_clear_ms]
     spec spans = spans + [wanted]
   }
 
@@ -246,11 +256,10 @@ pub fn run(script: Script, layout: Layout, plan: Plan) -> Outcome {
   downloads = app.connection.into_ended()
   replayed = Timeline { layout, stays, downloads, cached: script.cached }
   proof measured_alike(left, replayed)
-  prove looks == looks_in(replayed)
-  proof never_too_many(left, replayed, spans)
-  proof begun_when_wanted(left, replayed, spans)
-  proof always_in_line(left, replayed, spans)
-  proof dropped_when_unwanted(left, replayed, spans)
+  proof never_too_many(left, replayed, script.stops, spans)
+  proof begun_when_wanted(left, replayed, script.stops, spans)
+  proof always_in_line(left, replayed, script.stops, spans)
+  proof dropped_when_unwanted(left, replayed, script.stops, spans)
   Outcome { timeline: replayed, wait_ms }
 }
 

@@ -117,7 +117,13 @@ test "until two readers part, a rule begins and drops the same for both" (
   future =
     script_for(Sample { ..other, panels: sample.panels, screen: sample.screen }, network).stops
   for at, stop in first.stops {
-    last_shared = Stop { ..future[0], top: stop.top, visible: stop.visible }
+    last_shared = Stop {
+      ..future[0],
+      top: stop.top,
+      visible: stop.visible,
+      pace_so_far: stop.pace_so_far,
+    }
+
     second = Script { ..first, stops: first.stops[..at] + [last_shared] + future[1..] }
     one = run(first, layout, small.plan())
     two = run(second, layout, small.plan())
@@ -132,8 +138,14 @@ test "a session that loaded by a rule replays under it just as it was" (
   network: Network,
   small: SmallPlan,
 ) {
-  script = script_for(sample, network)
-  real = run(script, sample.recorded().layout, small.plan()).timeline
+  // The real app goes by the pace of its own session, and not the sample's, one scroll at a time.
+  layout = sample.recorded().layout
+  var script = script_for(sample, network)
+  for at in 0..script.stops.size {
+    script.stops[at].pace_so_far = estimates.paces(run(script, layout, small.plan()).timeline)[at]
+  }
+
+  real = run(script, layout, small.plan()).timeline
   again = run(Script { ..script, stops: reader.stops(real) }, real.layout, small.plan())
   expect again.timeline == real
 }
@@ -276,6 +288,14 @@ test "a rule by pace counts a wobble's look, and no move back, jump or break" {
   )
   replayed = replayed_under(Plan { rule: :pace(10) }, with_no_blanks(scrolls, 40_000)).timeline
   expect replayed.downloads.last()?.panel == 5 + 10 * pace / 1000
+}
+
+test "a pace is rounded up before it's multiplied" {
+  // That's 1 or 2 pixels a second, so the rule reaches 1000 or 2000 pixels below the screen.
+  (pixels, last_panel) = each((30, 2), (31, 3))
+  recorded = with_no_blanks("scroll:30000:{pixels}", 31_000)
+  replayed = replayed_under(Plan { rule: :pace(1000) }, recorded).timeline
+  expect replayed.downloads.last()?.panel == last_panel
 }
 
 test "a rule by pace isn't shortened by a wait, however long it was in the recording" {

@@ -150,6 +150,12 @@ fn stay_until(edit stays: List<Stay>, top: Position, to: Size) {
 
 pub fn Timeline.duration(self) -> Size { @stays.last()?.to else 0 }
 
+// How far down the scroll that ended this stay went, or none if the reader left without one.
+pub fn Timeline.scroll_after(self, at: Size) -> Int? {
+  next = try @stays.get(at + 1)
+  next.top - @stays[at].top
+}
+
 pub fn Timeline.is_whole(self, download: Download) -> Bool {
   download.bytes == @layout.panels[download.panel].bytes
 }

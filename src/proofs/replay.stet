@@ -328,9 +328,6 @@ proof fn waiting_stands(before: App, app: App, stays: [Stay], layout: Layout) {
     and before.connection.now == (stays.last()?.to else 0)
     and app.continues(before, layout)
   claim app.waited(stays, layout) == before.waited(stays, layout)
-  claim every stay in stays {
-    app.waited_in(stay, layout) == before.waited_in(stay, layout)
-  }
 
   stays_end_in_order(stays)
   prove every stay in stays {
@@ -359,7 +356,6 @@ proof fn one_more_wait(
   }
 
   claim app.waited(past + [stay], layout) == before.waited(past, layout) + blank_ms
-  claim app.waited_in(stay, layout) == blank_ms
 
   waiting_stands(before, app, past, layout)
   waiting.count_of_beginning(
@@ -370,54 +366,19 @@ proof fn one_more_wait(
   )
 }
 
-// ## The pace so far
-
-// Whether these are how long each stay had a finished screen.
-spec fn App.has_shown(self, stays: [Stay], clear_times: [Int], layout: Layout) -> Bool {
-  clear_times.size == stays.size and every at, stay in stays {
-    clear_times[at] == stay.to - stay.from - @waited_in(stay, layout)
-  }
-}
-
-spec fn are_looks_of(looks: [Look], stays: [Stay], clear_times: [Int]) -> Bool {
-  looks.size == max(stays.size - 1, 0)
-    and clear_times.size == stays.size
-    and every at, look in looks {
-      look.clear_ms == clear_times[at] and look.distance == stays[at + 1].top - stays[at].top
-    }
-}
-
-proof fn one_more_shown(
-  before: App,
-  app: App,
-  past: [Stay],
-  clear_times: [Int],
-  stay: Stay,
-  blank_ms: Int,
-  layout: Layout,
-) {
-  require is_unbroken(past)
-    and before.connection.now == (past.last()?.to else 0)
-    and app.continues(before, layout)
-  require before.has_shown(past, clear_times, layout) and app.waited_in(stay, layout) == blank_ms
-  claim app.has_shown(past + [stay], clear_times + [stay.to - stay.from - blank_ms], layout)
-
-  waiting_stands(before, app, past, layout)
-}
-
 // ## The stays so far
 
 // Whether each span holds the panels that the rule wanted during that stay.
 spec fn are_wanted(
   spans: [Span],
   stays: [Stay],
-  looks: [Look],
+  stops: [Stop],
   layout: Layout,
   rule: Rule,
 ) -> Bool {
   spans.size == stays.size and every at, span in spans {
     every panel in 0..layout.panels.size {
-      span.has(panel) == is_wanted(panel, at, stays, looks, layout, rule)
+      span.has(panel) == is_wanted(panel, at, stays, stops, layout, rule)
     }
   }
 }
@@ -469,18 +430,15 @@ spec fn App.has_left(self, replayed: Timeline) -> Bool {
     }
 }
 
-spec fn App.has_replayed(self, replayed: Timeline, spans: [Span]) -> Bool {
+spec fn App.has_replayed(self, replayed: Timeline, stops: [Stop], spans: [Span]) -> Bool {
   @has_left(replayed)
     and @has_followed(replayed.stays, spans, replayed.layout)
-    and are_wanted(spans, replayed.stays, looks_in(replayed), replayed.layout, @plan.rule)
+    and are_wanted(spans, replayed.stays, stops, replayed.layout, @plan.rule)
 }
 
 proof fn measured_alike(app: App, replayed: Timeline) {
   require app.has_left(replayed)
   claim waiting.all_blank_ms(replayed) == app.waited(replayed.stays, replayed.layout)
-  claim every stay in replayed.stays {
-    waiting.blank_ms(replayed, stay) == app.waited_in(stay, replayed.layout)
-  }
 
   prove every panel: Int, time: Int {
     replayed.has_picture(panel, time) == app.has_come(panel, time, replayed.layout)
@@ -499,17 +457,17 @@ proof fn some_stay_has(stays: [Stay], time: Int) {
   if time < stays[stays.size - 1].from { some_stay_has(stays[..stays.size - 1], time) }
 }
 
-proof fn never_too_many(app: App, replayed: Timeline, spans: [Span]) {
-  require app.has_replayed(replayed, spans)
+proof fn never_too_many(app: App, replayed: Timeline, stops: [Stop], spans: [Span]) {
+  require app.has_replayed(replayed, stops, spans)
   claim every time: Int { count_under_way(replayed.downloads, time) <= app.plan.places } by {
     if 0 <= time < app.connection.now { some_stay_has(replayed.stays, time) }
   }
 }
 
-proof fn begun_when_wanted(app: App, replayed: Timeline, spans: [Span]) {
-  require app.has_replayed(replayed, spans)
+proof fn begun_when_wanted(app: App, replayed: Timeline, stops: [Stop], spans: [Span]) {
+  require app.has_replayed(replayed, stops, spans)
   claim every download in replayed.downloads {
-    needs_no_foresight(download, replayed, app.plan.rule)
+    needs_no_foresight(download, replayed, stops, app.plan.rule)
   } by {
     some_stay_has(replayed.stays, download.start)
     prove app.begins(download.panel, download.start)
@@ -529,9 +487,9 @@ proof fn in_line_at(app: App, replayed: Timeline, wanted: Span, panel: Int, time
   prove every download in replayed.downloads { app.begins(download.panel, download.start) }
 }
 
-proof fn always_in_line(app: App, replayed: Timeline, spans: [Span]) {
-  require app.has_replayed(replayed, spans)
-  claim skips_nothing(replayed, app.plan)
+proof fn always_in_line(app: App, replayed: Timeline, stops: [Stop], spans: [Span]) {
+  require app.has_replayed(replayed, stops, spans)
+  claim skips_nothing(replayed, stops, app.plan)
 
   prove every at, stay in replayed.stays {
     every panel in 0..replayed.layout.panels.size {
@@ -544,9 +502,9 @@ proof fn always_in_line(app: App, replayed: Timeline, spans: [Span]) {
   }
 }
 
-proof fn dropped_when_unwanted(app: App, replayed: Timeline, spans: [Span]) {
-  require app.has_replayed(replayed, spans)
-  claim drops_just_the_unwanted(replayed, app.plan)
+proof fn dropped_when_unwanted(app: App, replayed: Timeline, stops: [Stop], spans: [Span]) {
+  require app.has_replayed(replayed, stops, spans)
+  claim drops_just_the_unwanted(replayed, stops, app.plan)
 
   prove every at, stay in replayed.stays {
     every download in replayed.downloads {
