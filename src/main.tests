@@ -805,6 +805,34 @@ test "a rule by pace doesn't take a screen that stayed blank for reading, howeve
   })
 }
 
+// ## A scroll at the very end
+
+test "a scroll at the very end counts toward pace, and its own screen adds no waiting" {
+  with_server(() => {
+    upload_even("cached:1 cached:2 scroll:1000:1000 scroll:9000:2000", 9000)
+    lines = answer_lines("SESSION tower ann")
+    expect lines[0] == "time total_ms=9000 wait_ms=0"
+    expect lines[3..] == ["pace pixels_per_s=223"]
+  })
+}
+
+test "a scroll at the very end can give the pace at which a blank screen is read" {
+  with_server(() => {
+    first_screen = "cached:2 cached:3 download:1:15000:16000:100000 scroll:15000:1000"
+    upload_even("{first_screen} scroll:19000:2000", 19_000)
+    expect answer_lines("SESSION tower ann")[3] == "pace pixels_per_s=250"
+    expect field_under("all", "wasted_bytes") == [800_000]
+  })
+}
+
+test "a scroll at the very end says how much of a blank screen is read" {
+  with_server(() => {
+    upload_even("download:1:0:1000:100000 scroll:5000:1000 scroll:9000:1500", 9000)
+    expect field_under("all", "viewed_bytes") == [200_000]
+    expect field_under("all", "wasted_bytes") == [500_000]
+  })
+}
+
 // ## Uploads in any order
 
 // One name begins the other, so that their rows lie side by side.
