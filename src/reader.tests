@@ -1,4 +1,5 @@
-import ./samples { Sample, Tick, Visit, session }
+import ./samples { Sample, SmallPosition, Tick, Visit, session }
+import ./usage
 
 // Each stop's reading time and patience. Panel 2 never arrives.
 fn times(sent: Str, end: Int) -> List<(Int, Int?)> {
@@ -39,6 +40,28 @@ test "there's a stop for each stay, and none is read for longer than it lasted" 
   for at, stay in recorded.stays {
     expect found[at].top == stay.top and found[at].reading_ms <= stay.to - stay.from
   }
+}
+
+test "a scroll at the very end tells as much as if the session had gone on, and shows nothing" (
+  drawn: Sample,
+  tick: Tick,
+  top: SmallPosition,
+) {
+  unscrolled = Sample {
+    ..drawn,
+    steps: drawn.steps.filter(step => step is not :scroll(20, _)),
+    extra: 0,
+  }
+
+  sample = Sample { ..unscrolled, steps: unscrolled.steps + [:scroll(20, top)] }
+  closed = sample.recorded(tick.ms)
+  longer = timeline.from_events(closed.layout, sample.events(tick.ms), closed.duration() + 1)
+  ended = longer.stays.size - 1
+  expect estimates.pace(closed) == estimates.pace(longer)
+  expect stops(closed)[..ended] == stops(longer)[..ended]
+
+  expect waiting.blanks(closed) == waiting.blanks(unscrolled.recorded(tick.ms))
+  expect usage.measure(closed) == usage.measure(unscrolled.recorded(tick.ms))
 }
 
 test "the stops match a look at every tick" (sample: Sample, tick: Tick) {

@@ -241,7 +241,7 @@ test "a rule by pace doesn't know how fast the reader will go on" {
 // A scroll, in tenths of the screen. It may be a wobble, a move back or a jump.
 type Stride = Int where -4 <= it <= 12
 
-// The session is also closed just after each scroll, so that its pace can't know of any later one.
+// The session is also closed at each scroll, so that its pace can't know of any later one.
 // There are forty panels of 200 pixels, which the recorded app gets at any time, and the replayed
 // one almost at once. A look lasts up to 32.5 seconds.
 test "at each scroll, a rule by pace goes by the pace of the session if it had ended there" (
@@ -261,7 +261,7 @@ test "at each scroll, a rule by pace goes by the pace of the session if it had e
     now += 500 + ticks * 1600
     top += 100 * stride
     sent.add(" scroll:{now}:{top}")
-    pace: Int = estimates.pace(session(panels, 1000, sent, now + 1)) else 0
+    pace: Int = estimates.pace(session(panels, 1000, sent, now)) else 0
     reaches.push((top, top + 1000 + max(10 * seconds * pace, 1000)))
   }
 

@@ -95,13 +95,15 @@ pub fn Sample.has_picture(self, panel: Int, time: Int) -> Bool {
 }
 
 // A run of ticks at one position. `clear_ms` is the part of it in which nothing was missing.
+// A scroll at the very end begins a look that has no ticks.
 pub data Look { top: Int, ms: Int = 0, clear_ms: Int = 0 }
 
 pub fn Sample.looks(self, tick_ms: Int) -> List<Look> {
   var looks = List<Look>()
-  for time in 0..@end() {
+  for time in 0..=@end() {
     top = @top_at(time)
     if looks.last()?.top != top { looks.push(Look { top }) }
+    if time == @end() { break }
     edit look = looks[looks.size - 1]
     look.ms += tick_ms
     if [0, 1, 2, 3, 4].all(panel => @has_picture(panel, time) or not @shows(panel, time)) {
@@ -172,7 +174,7 @@ pub data Visit { top: Int, reading_ms: Int, patience_ms: Int? }
 pub fn Sample.visits(self, tick_ms: Int) -> List<Visit> {
   looks = @looks(tick_ms)
   pace = @pace(tick_ms)
-  List.filled_by(looks.size, at => {
+  List.filled_by(looks.count(look => look.ms > 0), at => {
     Look { top, ms, clear_ms } = looks[at]
     if clear_ms > 0 {
       return Visit { top, reading_ms: clear_ms, patience_ms: none }
