@@ -19,6 +19,7 @@ None.
 - There are two roles: a gateway's token can only send, and the publisher's can only read. Gateways are the publisher's own and trusted. So one may add to or close any open session, and may learn from a refusal that a name is in use, or whether a guess matches what's saved.
 - Sessions are kept forever.
 - The reader is at position 0 until the first scroll, and stays at each position until the next. Of two scrolls in one millisecond, the one that was sent later wins.
+- A scroll at a session's very end ends the look before it as any other does, both for pace and for how much a replayed reader reads of a screen that stayed blank. Its own position is shown for no time, so it adds no waiting or viewed bytes, and a replay doesn't visit it.
 - A partly blank screen is waiting, even if it lacks only one row of pixels.
 - A blank names the missing panel that arrived last, or the topmost of several that tie.
 - A picture's bytes are viewed once, if it's on screen for a millisecond after it has arrived. Downloads that were cut off, repeated or of a cached panel are wasted. Parts aren't joined, so an app reports a resumed download as one.

@@ -159,7 +159,13 @@ pub spec fn looks_in(timeline: Timeline) -> [Look] {
   stays = timeline.stays
   range_list(0, stays.size).map(at => Look {
     clear_ms: stays[at].to - stays[at].from - waiting.blank_ms(timeline, stays[at]),
-    distance: if at + 1 < stays.size { stays[at + 1].top - stays[at].top } else { none },
+    distance: if at + 1 < stays.size {
+      stays[at + 1].top - stays[at].top
+    } else if timeline.final_top is some(top) {
+      top - stays[at].top
+    } else {
+      none
+    },
   })
 }
 

@@ -46,8 +46,12 @@ pub fn stops(recorded: Timeline) -> List<Stop> {
   // For a screen that stayed blank, the downloads matter only through the pace.
   claim every at, stop in result {
     if stop.patience_ms is not none {
-      stop.reading_ms
-        == time_to_read(recorded.stays, at, recorded.layout.screen, estimates.pace(recorded))
+      stop.reading_ms == time_to_read(
+        recorded.stays[at],
+        recorded.scroll_after(at),
+        recorded.layout.screen,
+        estimates.pace(recorded),
+      )
     }
   }
 
@@ -66,7 +70,7 @@ pub fn stops(recorded: Timeline) -> List<Stop> {
       continue
     }
 
-    reading_ms = time_to_read(recorded.stays, at, screen, pace)
+    reading_ms = time_to_read(stay, recorded.scroll_after(at), screen, pace)
     found.push(Stop { top: stay.top, visible, pace_so_far, reading_ms, patience_ms: stay_ms })
   }
 
@@ -74,11 +78,10 @@ pub fn stops(recorded: Timeline) -> List<Stop> {
 }
 
 // Taking a wait away never makes a reader slower. With no pace to go by, they keep their real time.
-fn time_to_read(stays: [Stay], at: Size, screen: Int, pace: Rate?) -> Int {
-  recorded_ms = stays[at].to - stays[at].from
+fn time_to_read(stay: Stay, scrolled: Int?, screen: Int, pace: Rate?) -> Int {
+  recorded_ms = stay.to - stay.from
 
-  // They would have read what their next scroll took off the screen, or at the end, all of it.
-  distance = if stays.get(at + 1) is some(next) { next.top - stays[at].top } else { screen }
-  pixels = min(distance.abs(), screen)
+  // They would have read what their next scroll took off the screen, or with none, all of it.
+  pixels = min((scrolled else screen).abs(), screen)
   min((pixels * 1000).ceil_div(pace else return recorded_ms), recorded_ms)
 }

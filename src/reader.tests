@@ -24,6 +24,12 @@ test "going back from a blank screen counts by its distance, as going on does" {
     == [(600, some(4999)), (2000, some(6000))]
 }
 
+test "a position that's reported again at the very end is no scroll" {
+  sent = "cached:1 scroll:2000:1000 scroll:4000:2000"
+  last = each("scroll:9000:2000", "scroll:9000:2100 scroll:9000:2000")
+  expect times("{sent} {last}", 9000)[2] == (2000, some(5000))
+}
+
 test "a reader who flicked past a blank screen is no slower for it" {
   expect times("cached:1 scroll:2000:1000 scroll:4000:2000 scroll:4050:3000", 4060)[2]
     == (50, some(50))

@@ -18,6 +18,9 @@ pub data Timeline {
   stays: List<Stay>,
   downloads: List<Download>,
   cached: List<PanelIndex>,  // The panels that the app already had when the session began.
+
+  // Where a scroll at the very end moved the screen. That's shown for no time, so it has no stay.
+  final_top: Position? = none,
 }
 
 // The first stay begins at 0, and each of the others where the last one ended.
@@ -92,6 +95,14 @@ pub fn from_events(take layout: Layout, events: [Event], end: Time) -> Timeline 
   claim follows(result.stays, events.filter_map(scroll_in))
   claim if events.filter_map(scroll_in).all(scroll => scroll.at <= end) { result.duration() == end }
 
+  // That includes the moment of the end, where a position that's only reported again is no move.
+  claim is_latest(
+    result.final_top else (result.stays.last()?.top else 0),
+    result.duration(),
+    events.filter_map(scroll_in),
+  )
+  claim if result.stays.last() is some(last) { result.final_top != last.top }
+
   var scrolls = List<Scroll>(), downloads = List<Download>(), cached = List<PanelIndex>()
   for at, event in events {
     invariant scrolls == events[..at].filter_map(scroll_in)
@@ -131,7 +142,10 @@ pub fn from_events(take layout: Layout, events: [Event], end: Time) -> Timeline 
     }
   }
 
-  Timeline { layout, stays, downloads, cached }
+  prove is_latest(top, stays.last()?.to else 0, scrolls)
+  prove is_latest(top, stays.last()?.to else 0, as_sent)
+  final_top: Position? = if stays.last()?.top == top { none } else { top }
+  Timeline { layout, stays, downloads, cached, final_top }
 }
 
 // A position that's reported again lengthens its stay, so results don't depend on how often an idle
@@ -152,8 +166,8 @@ pub fn Timeline.duration(self) -> Size { @stays.last()?.to else 0 }
 
 // How far down the scroll that ended this stay went, or none if the reader left without one.
 pub fn Timeline.scroll_after(self, at: Size) -> Int? {
-  next = try @stays.get(at + 1)
-  next.top - @stays[at].top
+  next_top = @stays.get(at + 1)?.top else try @final_top
+  next_top - @stays[at].top
 }
 
 pub fn Timeline.is_whole(self, download: Download) -> Bool {
