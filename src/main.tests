@@ -833,6 +833,34 @@ test "a scroll at the very end says how much of a blank screen is read" {
   })
 }
 
+// ## Beyond the episode
+
+const first_of_two = "download:1:0:1000:100000 download:2:1000:2000:100000 scroll:5000:1000"
+
+test "flicking through the comments below the last panel isn't reading" {
+  flicks = List.filled_by(10, at => "scroll:{9200 + at * 200}:{3000 + at * 1000}").join(" ")
+  with_server(() => {
+    upload_even("{first_of_two} scroll:9000:2000 {flicks}", 12_000, panels: 2)
+    expect answer_lines("SESSION tower ann")[3] == "pace pixels_per_s=250"
+  })
+}
+
+test "a look counts toward pace with just one row of a panel on screen" {
+  with_server(() => {
+    upload_even("{first_of_two} scroll:9000:1999 scroll:10000:2999", 12_000, panels: 2)
+    expect answer_lines("SESSION tower ann")[3] == "pace pixels_per_s=334"
+  })
+}
+
+test "a look above the episode doesn't stretch a rule by pace, and still takes its time" {
+  // A picture takes a second, so `all` has 2.1 seconds, and the others get as far as panel 2.
+  with_server(() => {
+    upload_even("cached:1 download:1:0:1000:100000 scroll:0:-1000 scroll:100:0", 2100)
+    expect answer_lines("SESSION tower ann")[3] == "pace pixels_per_s=unknown"
+    expect field_under("pace:10 screens:1 all", "wasted_bytes") == [100_000, 100_000, 210_000]
+  })
+}
+
 // ## Uploads in any order
 
 // One name begins the other, so that their rows lie side by side.
