@@ -153,11 +153,14 @@ fn busy_time(downloads: [Download]) -> Int {
 }
 
 // A stay that had a finished screen for `clear_ms`, and ended in a scroll of `distance`, if in any.
-pub spec data Look { clear_ms: Int, distance: Int? }
+pub spec data Look { has_panel: Bool, clear_ms: Int, distance: Int? }
 
 pub spec fn looks_in(timeline: Timeline) -> [Look] {
   stays = timeline.stays
   range_list(0, stays.size).map(at => Look {
+    has_panel: any panel in 0..timeline.layout.panels.size {
+      timeline.layout.shows(panel, stays[at].top)
+    },
     clear_ms: stays[at].to - stays[at].from - waiting.blank_ms(timeline, stays[at]),
     distance: if at + 1 < stays.size {
       stays[at + 1].top - stays[at].top
@@ -170,7 +173,8 @@ pub spec fn looks_in(timeline: Timeline) -> [Look] {
 }
 
 spec fn Look.is_reading(self, screen: Int) -> Bool {
-  0 < @clear_ms <= 30_000
+  @has_panel
+    and 0 < @clear_ms <= 30_000
     and @distance is some(pixels)
     and pixels <= screen
     and -10 * pixels <= screen

@@ -125,13 +125,16 @@ type Wobble = Int where 1 <= it <= 100
 test "however a reader's thumb wobbles, none of their reading time is lost" (
   moves: List<(LookMs, Move)>,
 ) {
-  var sent = "cached:1", now = 0, top = 0, scrolled_down = 0
+  var sent = "cached:1", now = 0, top = 0, scrolled_down = 0, read_ms = 0
   for (ms, move) in moves {
+    // Enough wobbles take the screen above the episode, where there's nothing to read.
+    is_reading = top > -1000
     now += ms
+    if is_reading { read_ms += ms }
     match move {
       :flick(pixels) => {
         top += pixels
-        scrolled_down += pixels
+        if is_reading { scrolled_down += pixels }
       }
       :wobble(pixels) => top -= pixels
     }
@@ -140,7 +143,7 @@ test "however a reader's thumb wobbles, none of their reading time is lost" (
   }
 
   found = pace(session("1000000:1", 1000, sent, now + 1)).map(known => Int(known))
-  expect found == if scrolled_down == 0 { none } else { (scrolled_down * 1000).ceil_div(now) }
+  expect found == if scrolled_down == 0 { none } else { (scrolled_down * 1000).ceil_div(read_ms) }
 }
 
 type TallScreen = Int where 9 <= it <= 31

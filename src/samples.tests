@@ -96,13 +96,14 @@ pub fn Sample.has_picture(self, panel: Int, time: Int) -> Bool {
 
 // A run of ticks at one position. `clear_ms` is the part of it in which nothing was missing.
 // A scroll at the very end begins a look that has no ticks.
-pub data Look { top: Int, ms: Int = 0, clear_ms: Int = 0 }
+pub data Look { top: Int, has_panel: Bool = true, ms: Int = 0, clear_ms: Int = 0 }
 
 pub fn Sample.looks(self, tick_ms: Int) -> List<Look> {
   var looks = List<Look>()
   for time in 0..=@end() {
     top = @top_at(time)
-    if looks.last()?.top != top { looks.push(Look { top }) }
+    has_panel = [0, 1, 2, 3, 4].any(panel => @shows(panel, time))
+    if looks.last()?.top != top { looks.push(Look { top, has_panel }) }
     if time == @end() { break }
     edit look = looks[looks.size - 1]
     look.ms += tick_ms
@@ -122,7 +123,7 @@ pub fn pace_of_looks(looks: [Look], screen: Int) -> Int? {
   var pixels = 0, ms = 0
   for at in 1..looks.size {
     look = looks[at - 1]
-    if look.clear_ms == 0 or look.clear_ms > 30_000 { continue }
+    if not look.has_panel or look.clear_ms == 0 or look.clear_ms > 30_000 { continue }
     if looks[at].top < look.top {
       if 10 * (look.top - looks[at].top) <= screen { ms += look.clear_ms }
     } else if looks[at].top <= look.top + screen {
@@ -175,7 +176,7 @@ pub fn Sample.visits(self, tick_ms: Int) -> List<Visit> {
   looks = @looks(tick_ms)
   pace = @pace(tick_ms)
   List.filled_by(looks.count(look => look.ms > 0), at => {
-    Look { top, ms, clear_ms } = looks[at]
+    Look { top, ms, clear_ms, .. } = looks[at]
     if clear_ms > 0 {
       return Visit { top, reading_ms: clear_ms, patience_ms: none }
     }
