@@ -27,8 +27,8 @@ None.
 - Speed goes by the downloads that brought their whole picture and ended no later than the session did, including repeats and those of a cached panel. If a session has none, all of its downloads count. It's their bytes over the time in which any of them was running, each from its first byte, and is rounded up to a whole byte a second. One whose first byte is at its end adds its bytes, and no time.
 - Latency is the median time from start to first byte of those same downloads, the lower one of an even number, or 0 with none. A wait is left out if another of them was receiving in any millisecond of it. A download receives from its first byte until just before its end, so one whose first byte is at its end never does, and a wait of 0 always counts. SESSION gives it unless it's 0, even if the speed is `unknown`.
 - A download that's left out of speed is still counted as wasted, with all the bytes that it reports, even if it ended after the session did.
-- Pace is the pixels scrolled down over the time spent on finished screens, and is `unknown` with no pixels. A look that ends in a move back of at most a tenth of the screen's height adds its time, and no pixels. Larger moves back, jumps of over a screen, screens that stayed blank and looks of over 30 seconds are left out. Each move back is judged alone, and the flick after a break counts.
-- A replayed reader visits the same positions, waits at each until its pictures arrive, and then reads for as long as they really did.
+- Pace is the pixels scrolled down over the time spent on finished screens, and is `unknown` with no pixels. A look that ends in a move back of at most a tenth of the screen's height adds its time, and no pixels. Larger moves back, jumps of over a screen, screens that stayed blank, screens with no row of any panel and looks of over 30 seconds are left out. Each move back is judged alone, and the flick after a break counts.
+- A replayed reader visits the same positions, waits at each until its pictures arrive, and then reads for as long as they really did. That includes their time above or below the episode.
 - Where a reader left a screen that was still blank, a replay has them read what they next scrolled past, up to one screen, at their pace. They never stay longer than they really did, even if it's still blank, and with no pace they stay just that long.
 - A rule's reach is worked out at each scroll, and holds until the next. So `seconds:N` doesn't reach less far while the reader pauses.
 - At each scroll, `pace:N` goes by the looks that SESSION's pace counts, up to and including the one that this scroll ends. So it leaves out a screen that stayed blank in the recording, even if it's finished in the replay. The pace is rounded up before it's multiplied by N.

@@ -209,13 +209,14 @@ pub fn paces(timeline: Timeline) -> List<Rate?> {
   for at, stay in timeline.stays {
     invariant pixels == pixels_read(looks[..at], screen) and ms == ms_read(looks[..at], screen)
 
-    // Scrolling over blanks, going back, skipping more than a screen and taking a break aren't
-    // reading. But a move back of up to a tenth of the screen is a thumb's wobble, so the look
-    // before it counts.
+    // Scrolling over blanks or beyond the episode, going back, skipping more than a screen and
+    // taking a break aren't reading. But a move back of up to a tenth of the screen is a thumb's
+    // wobble, so the look before it counts.
     clear_ms = stay.to - stay.from - blank_ms[at]
     if timeline.scroll_after(at) is some(distance)
         and -(screen / 10) <= distance <= screen
-        and 0 < clear_ms <= longest_look_ms {
+        and 0 < clear_ms <= longest_look_ms
+        and timeline.layout.shows_any(stay.top) {
       pixels += max(distance, 0)
       ms += clear_ms
     }

@@ -54,6 +54,15 @@ pub fn Layout.count_above(self, position: Int) -> Size {
   @edges[..@panels.size].partition_point(edge => edge < position)
 }
 
+// A phone can scroll so far past either end of the episode that no panel is on its screen.
+pub fn Layout.shows_any(self, top: Int) -> Bool {
+  claim result == any panel in 0..@panels.size { @shows(panel, top) }
+
+  span = @visible(top)
+  prove span.first == span.end or @shows(span.first, top)
+  span.first < span.end
+}
+
 pub fn Layout.visible(self, top: Int) -> Span {
   claim result.first <= result.end <= @panels.size
   claim every panel: Int { (result.first <= panel < result.end) == @shows(panel, top) }
