@@ -58,9 +58,7 @@ pub fn Layout.count_above(self, position: Int) -> Size {
 pub fn Layout.shows_any(self, top: Int) -> Bool {
   claim result == any panel in 0..@panels.size { @shows(panel, top) }
 
-  span = @visible(top)
-  prove span.first == span.end or @shows(span.first, top)
-  span.first < span.end
+  max(top, 0) < min(top + @screen, @edges[@panels.size])
 }
 
 pub fn Layout.visible(self, top: Int) -> Span {
