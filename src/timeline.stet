@@ -95,12 +95,15 @@ pub fn from_events(take layout: Layout, events: [Event], end: Time) -> Timeline 
   claim follows(result.stays, events.filter_map(scroll_in))
   claim if events.filter_map(scroll_in).all(scroll => scroll.at <= end) { result.duration() == end }
 
-  // That includes the moment of the end, where a position that's only reported again is no move.
+  // A scroll at the very end moves the screen too.
   claim is_latest(
     result.final_top else (result.stays.last()?.top else 0),
     result.duration(),
     events.filter_map(scroll_in),
   )
+
+  // A position that's only reported again is no move, so it doesn't end a stay.
+  claim every at in 1..result.stays.size { result.stays[at].top != result.stays[at - 1].top }
   claim if result.stays.last() is some(last) { result.final_top != last.top }
 
   var scrolls = List<Scroll>(), downloads = List<Download>(), cached = List<PanelIndex>()
