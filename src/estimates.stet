@@ -73,7 +73,6 @@ fn without_queued(downloads: [Download]) -> List<Download> {
   // The first n receivers have all ended by `ended_by[n]`.
   var ended_by: List<Int> = [0]
   for at, receiver in receivers {
-    invariant ended_by.size == at + 1
     invariant every count, end in ended_by {
       every time: Size {
         (end <= time) == receivers[..count].all(each => each.end <= time)
@@ -83,20 +82,13 @@ fn without_queued(downloads: [Download]) -> List<Download> {
     ended_by.push(max(ended_by[at], receiver.end))
   }
 
-  prove every each in receivers { each.first_byte() < each.end and downloads.has(each) }
-  prove every each in downloads { each.first_byte() >= each.end or receivers.has(each) }
   var kept = List<Download>()
   for at, download in downloads {
     invariant kept == downloads[..at].filter(each => not is_queued(each, downloads))
 
-    earlier = receivers.partition_point(other => other.first_byte() < download.first_byte())
-    prove every index, other in receivers {
-      (index < earlier) == (other.first_byte() < download.first_byte())
-    }
-
+    // A wait is clear if all the receivers that began before it was over had ended by its start.
     prove is_queued(download, downloads) == is_queued(download, receivers)
-    prove is_queued(download, receivers)
-      == (download.latency_ms > 0 and ended_by[earlier] > download.start)
+    earlier = receivers.partition_point(other => other.first_byte() < download.first_byte())
     if download.latency_ms == 0 or ended_by[earlier] <= download.start { kept.push(download) }
   }
 

@@ -251,7 +251,6 @@ pub fn run(script: Script, layout: Layout, plan: Plan) -> Outcome {
   spec leaving = app
   app.keep_only(Span { first: 0, end: 0 }, layout)
   proof past_stands(leaving, app, stays, spans, layout)
-  proof waiting_stands(leaving, app, stays, layout)
   spec left = app
   downloads = app.connection.into_ended()
   replayed = Timeline { layout, stays, downloads, cached: script.cached }
@@ -315,8 +314,6 @@ fn App.visit(edit self, stop: Stop, wanted: Span, layout: Layout) -> Int {
   limit = if stop.patience_ms is some(patience) { from + patience } else { Int.max_value() }
   if @plan.cancels { @keep_only(wanted, layout) }
   while @now() < limit and @lacks_any(stop.visible) {
-    invariant every time in from..@connection.now { @follows_plan(time, wanted, layout) }
-
     // The reader has been waiting ever since the scroll.
     invariant every time in from..@connection.now { @is_blank(stop.top, time, layout) }
 

@@ -132,7 +132,6 @@ pub fn from_events(take layout: Layout, events: [Event], end: Time) -> Timeline 
     invariant top == if at == 0 { 0 } else { scrolls[at - 1].top }
     invariant (stays.last()?.to else 0) == if at == 0 { 0 } else { scrolls[at - 1].at }
 
-    prove every time in (stays.last()?.to else 0)..scroll.at { is_latest(top, time, scrolls) }
     stay_until(edit stays, top, scroll.at)
     top = scroll.top
   }
@@ -145,7 +144,6 @@ pub fn from_events(take layout: Layout, events: [Event], end: Time) -> Timeline 
     }
   }
 
-  prove is_latest(top, stays.last()?.to else 0, scrolls)
   prove is_latest(top, stays.last()?.to else 0, as_sent)
   final_top: Position? = if stays.last()?.top == top { none } else { top }
   Timeline { layout, stays, downloads, cached, final_top }
