@@ -1,4 +1,4 @@
-// Work takes no time in main.tests, so this test makes a report slow by sleeping between sessions.
+// Work takes no time in a scene, so this test makes a report slow by sleeping between sessions.
 import system { FakeDisk }
 import tasks
 import server/rules
