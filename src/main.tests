@@ -48,12 +48,14 @@ pub fn cut_the_power() {
   reconnect()
 }
 
+// Sends lines that have to be accepted.
 pub fn upload(lines: [Str]) {
   for line in lines { expect send("gateway", line) == "OK" }
 }
 
 pub fn ask(query: Str) -> Text { send("publisher", query) }
 
+// The lines of an answer that follow its `OK n`.
 pub fn answer_lines(query: Str) -> List<Text> {
   reply = ask(query)
   lines = reply.lines()
@@ -73,6 +75,7 @@ pub fn waits_under(rules: Str) -> List<Int> { field_under(rules, "wait_ms") }
 
 // ## Sessions that several subjects use
 
+// With `ann_events` and an end at 4000, this session gives `ann_report`.
 pub fn open_anns_session() {
   upload(["EPISODE tower 800:1000 600:2000", "OPEN tower ann 700"])
 }
@@ -104,26 +107,23 @@ pub fn upload_four_readers() {
   ])
 }
 
-// Uploads README.md's episode, with one closed session.
-pub fn upload_alone(sent: Str, end: Int = 9000) {
+// Uploads the episode "tower" with these panels, and one closed session, "ann", on a screen of
+// 1000.
+pub fn upload_session(panels: Str, sent: Str, end: Int) {
   upload([
-    "EPISODE tower 1000:100000 1000:400000 1000:100000",
+    "EPISODE tower {panels}",
     "OPEN tower ann 1000",
     "EVENTS tower ann 1 {sent}",
     "CLOSE tower ann 1 {end}",
   ])
 }
 
+// Each of these fills the screen.
+pub fn even_panels(count: Int) -> Text { "1000:100000 ".repeat(count) }
+
+// README.md's example.
+pub const readme_panels = "1000:100000 1000:400000 1000:100000"
 pub const readme_events = "download:1:0:1000:100000 scroll:3000:1000 download:2:3000:7000:400000"
 
+// A session on README.md's panels, in which each first byte takes a second.
 pub const slow_start_events = "download:1:0:1500:100000:1000 scroll:2000:1000 download:2:2000:5000:400000:3000 scroll:5500:2000 download:3:5500:7000:100000:6500"
-
-// Uploads an episode whose panels each fill the screen, with one closed session.
-pub fn upload_even(sent: Str, end: Int, panels: Int = 40) {
-  upload([
-    "EPISODE tower{" 1000:100000".repeat(panels)}",
-    "OPEN tower ann 1000",
-    "EVENTS tower ann 1 {sent}",
-    "CLOSE tower ann 1 {end}",
-  ])
-}

@@ -1,8 +1,8 @@
 // What `+parallel:N` and `+cancel` do to a replay.
 import server/scenarios
 import ../main {
-  answer_lines, field_under, readme_events, slow_start_events, upload_alone, waits_under,
-  with_server,
+  answer_lines, field_under, readme_events, readme_panels, slow_start_events, upload_session,
+  waits_under, with_server,
 }
 
 with scenarios
@@ -11,7 +11,7 @@ with scenarios
 
 test "with no latency to hide, fetching several at once only delays the first picture" {
   with_server(() => {
-    upload_alone(readme_events)
+    upload_session(readme_panels, readme_events, 9000)
     expect answer_lines(
       "COMPARE tower all all+parallel:2 all+cancel+parallel:3 all+parallel:1"
     )[2..]
@@ -26,7 +26,7 @@ test "with no latency to hide, fetching several at once only delays the first pi
 
 test "fetching several at once hides latency" {
   with_server(() => {
-    upload_alone(slow_start_events, 7500)
+    upload_session(readme_panels, slow_start_events, 7500)
     expect waits_under("panels:1 panels:1+parallel:2") == [5000, 3000]
     expect answer_lines("SHRINK tower panels:1+parallel:2 50")[1..] == ["baseline wait_ms=3000"]
   })
@@ -38,7 +38,7 @@ const skipping_events = "download:1:0:1000:100000 scroll:3000:2000 download:3:30
 
 test "dropping a panel that was scrolled past saves both waiting and data" {
   with_server(() => {
-    upload_alone(skipping_events, 6000)
+    upload_session(readme_panels, skipping_events, 6000)
     rules = "panels:1 panels:1+cancel"
     expect waits_under(rules) == [4000, 2000]
     expect field_under(rules, "wasted_bytes") == [400_000, 200_000]
@@ -48,7 +48,11 @@ test "dropping a panel that was scrolled past saves both waiting and data" {
 
 test "a dropped panel that's wanted again begins from nothing" {
   with_server(() => {
-    upload_alone("{skipping_events} scroll:6000:1000 download:2:6000:10000:400000", 11_000)
+    upload_session(
+      readme_panels,
+      "{skipping_events} scroll:6000:1000 download:2:6000:10000:400000",
+      11_000,
+    )
     rules = "panels:1 panels:1+cancel"
     expect waits_under(rules) == [4000, 6000]
     expect field_under(rules, "wasted_bytes") == [0, 200_000]
@@ -65,7 +69,7 @@ test "a dropped panel that's wanted again begins from nothing" {
 test "a picture that arrives just as the reader scrolls past it is kept" {
   with_server(() => {
     skip = "download:1:0:1000:100000 scroll:5000:2000 download:3:5000:6000:100000"
-    upload_alone("{skip} scroll:8000:1000 download:2:8000:12000:400000", 13_000)
+    upload_session(readme_panels, "{skip} scroll:8000:1000 download:2:8000:12000:400000", 13_000)
     expect waits_under("panels:1 panels:1+cancel") == [2000, 2000]
     expect field_under("panels:1 panels:1+cancel", "wasted_bytes") == [0, 0]
   })

@@ -2,15 +2,19 @@
 import tasks
 import server/scenarios
 import ../main {
-  ann_events, ann_report, answer_lines, ask, open_anns_session, readme_events, upload, upload_alone,
-  upload_four_readers, with_server,
+  ann_events, ann_report, answer_lines, ask, open_anns_session, readme_events, readme_panels,
+  upload, upload_four_readers, upload_session, with_server,
 }
 
 with scenarios
 
 test "README.md's example has the same answers with a request that hangs for ten minutes" {
   with_server(() => {
-    upload_alone(each("{readme_events}", "{readme_events} download:3:8000:600000:0"))
+    upload_session(
+      readme_panels,
+      each("{readme_events}", "{readme_events} download:3:8000:600000:0"),
+      9000,
+    )
     expect answer_lines("SESSION tower ann") == [
       "time total_ms=9000 wait_ms=5000",
       "data viewed_bytes=500000 wasted_bytes=0",

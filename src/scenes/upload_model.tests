@@ -2,7 +2,7 @@
 import server/scenarios
 import ../reports
 import ../samples
-import ../main { ask, cut_the_power, send, upload, with_server }
+import ../main { ask, cut_the_power, open_anns_session, send, with_server }
 
 with scenarios
 
@@ -92,7 +92,7 @@ fn send_close(edit model: Model, reader: Reader, slip: Slip, end: Int) {
 
 test "every reply and report agrees with a plain list of the confirmed batches" (actions: Actions) {
   with_server(() => {
-    upload(["EPISODE tower 800:1000 600:2000", "OPEN tower ann 700"])
+    open_anns_session()
     var models = [Model { screen: 700 }, Model {}]
     for action in actions {
       match action {

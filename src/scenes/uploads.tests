@@ -8,10 +8,6 @@ import ../main {
 
 with scenarios
 
-fn open_a_session() {
-  upload(["EPISODE tower 800:1000 600:2000", "OPEN tower ann 1000"])
-}
-
 // ## Order and repeats
 
 test "an episode may be sent again but not changed, even after a power failure" {
@@ -25,8 +21,8 @@ test "an episode may be sent again but not changed, even after a power failure" 
 
 test "events need an open session, and have to fit its episode" {
   with_server(() => {
-    expect send("gateway", "OPEN tower ann 1000") == "ERR missing"
-    open_a_session()
+    expect send("gateway", "OPEN tower ann 700") == "ERR missing"
+    open_anns_session()
     expect send("gateway", "OPEN tower ann 900") == "ERR conflict"
     expect send("gateway", "EVENTS tower bo 1 cached:1") == "ERR missing"
     expect send("gateway", "CLOSE tower bo 0 1") == "ERR missing"
@@ -41,7 +37,7 @@ test "events need an open session, and have to fit its episode" {
 
 test "a session can't skip a batch, or close without all of them" {
   with_server(() => {
-    open_a_session()
+    open_anns_session()
     expect send("gateway", "EVENTS tower ann 2 cached:1") == "ERR gap"
     upload(["EVENTS tower ann 1 scroll:900:5 scroll:100:1"])
     expect send("gateway", "CLOSE tower ann 2 900") == "ERR gap"
@@ -54,7 +50,7 @@ test "a session can't skip a batch, or close without all of them" {
 test "a session's lines may be sent again, but not changed" {
   with_server(() => {
     for _ in 0..2 {
-      open_a_session()
+      open_anns_session()
       upload(["EVENTS tower ann 1 cached:1", "CLOSE tower ann 1 500"])
     }
 
@@ -66,7 +62,7 @@ test "a session's lines may be sent again, but not changed" {
 
 test "a download with no first byte is repeated by one whose first byte is its start" {
   with_server(() => {
-    open_a_session()
+    open_anns_session()
     upload(["EVENTS tower ann 1 download:1:100:200:5", "EVENTS tower ann 2 download:1:0:9:5:3"])
     cut_the_power()
     upload(["EVENTS tower ann 1 download:1:100:200:5:100", "EVENTS tower ann 2 download:1:0:9:5:3"])
@@ -91,7 +87,7 @@ test "a closed session takes no batch, whatever its number, and its report stays
 
 test "when a batch races with the session's end, only one of them is accepted" {
   with_server(() => {
-    open_a_session()
+    open_anns_session()
     connect_gateway("other")
     replies = simulate(
       only: [],
