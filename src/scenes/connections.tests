@@ -100,6 +100,27 @@ test "a line that isn't a command closes the connection, and the lines after it 
   })
 }
 
+test "a line that's empty or isn't UTF-8 closes the connection, and the next one isn't run" {
+  not_utf8 = concat(["EPISODE ", [u8(0xff)], " 1:1"])
+  line = each(List<u8>(), not_utf8)
+  with_server(() => {
+    reply = write_bytes("gateway", concat([line, "\nEPISODE never 1:1\n"]), 1s)
+    expect reply.bytes() == "ERR unknown\n"
+    expect reply.is_closed()
+    expect ask("EPISODES") == "OK 0"
+  })
+}
+
+test "a first line may have 1 KiB, and a longer one closes the connection" {
+  line = "AUTH gateway {gateway_token}"
+  with_server(() => {
+    expect send("longest", line.pad_end(1024)) == "OK"
+    reply = write_bytes("too long", "{line.pad_end(1025)}\n", 1s)
+    expect reply.bytes() == "ERR too_long\n"
+    expect reply.is_closed()
+  })
+}
+
 test "a line may have 64 KiB" {
   with_server(() => upload(["EPISODE tower 1:1".pad_end(65_536)]))
 }

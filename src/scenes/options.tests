@@ -1,8 +1,8 @@
 // What `+parallel:N` and `+cancel` do to a replay.
 import server/scenarios
 import ../main {
-  answer_lines, field_under, readme_events, readme_panels, slow_start_events, upload_session,
-  waits_under, with_server,
+  answer_lines, even_panels, field_under, readme_events, readme_panels, slow_start_events,
+  upload_session, waits_under, with_server,
 }
 
 with scenarios
@@ -29,6 +29,17 @@ test "fetching several at once hides latency" {
     upload_session(readme_panels, slow_start_events, 7500)
     expect waits_under("panels:1 panels:1+parallel:2") == [5000, 3000]
     expect answer_lines("SHRINK tower panels:1+parallel:2 50")[1..] == ["baseline wait_ms=3000"]
+  })
+}
+
+test "the more downloads share the speed, the later the picture on screen comes" {
+  with_server(() => {
+    upload_session(even_panels(40), "download:1:0:1500:100000:1000", 3000)
+    expect answer_lines("SESSION tower ann")[2] == "speed bytes_per_s=200000 latency_ms=1000"
+    rules = "all+parallel:16 all+parallel:8"
+    expect waits_under(rules) == [9000, 5000]
+    expect field_under(rules, "viewed_bytes") == [100_000, 100_000]
+    expect field_under(rules, "wasted_bytes") == [1_600_000, 800_000]
   })
 }
 

@@ -57,6 +57,14 @@ test "a scroll at the very end counts toward pace, and its own screen adds no wa
   })
 }
 
+test "a scroll at the very end may be a wobble, a move back or a jump" {
+  (top, pace) = each((900, 167), (899, 500), (2001, 500))
+  with_server(() => {
+    upload_session(even_panels(40), "cached:1 cached:2 scroll:2000:1000 scroll:6000:{top}", 6000)
+    expect answer_lines("SESSION tower ann")[3] == "pace pixels_per_s={pace}"
+  })
+}
+
 test "a scroll at the very end can give the pace at which a blank screen is read" {
   with_server(() => {
     first_screen = "cached:2 cached:3 download:1:15000:16000:100000 scroll:15000:1000"
@@ -166,6 +174,17 @@ test "a jump stretches a rule in seconds, and not one by pace" {
     expect answer_lines("SESSION tower ann")[3] == "pace pixels_per_s=500"
     expect field_under("seconds:3 pace:3", "wasted_bytes") == [500_000, 100_000]
     expect waits_under("seconds:3 pace:3") == [1000, 1000]
+  })
+}
+
+// This is one of the limits that README.md gives.
+test "one missing row of pixels stretches a rule by pace, and multiplies its waste" {
+  sent = "cached:1 scroll:1:1 download:2:2800:2900:100000 scroll:3000:1000"
+  with_server(() => {
+    upload_session(even_panels(40), sent, 9000)
+    expect answer_lines("SESSION tower ann")[3] == "pace pixels_per_s=9901"
+    expect waits_under("pace:2 screens:1") == [99, 99]
+    expect field_under("pace:2 screens:1", "wasted_bytes") == [2_000_000, 100_000]
   })
 }
 

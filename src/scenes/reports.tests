@@ -2,8 +2,8 @@
 import tasks
 import server/scenarios
 import ../main {
-  ann_events, ann_report, answer_lines, ask, open_anns_session, readme_events, readme_panels,
-  upload, upload_four_readers, upload_session, with_server,
+  ann_events, ann_report, answer_lines, ask, even_panels, open_anns_session, readme_events,
+  readme_panels, upload, upload_four_readers, upload_session, with_server,
 }
 
 with scenarios
@@ -51,6 +51,29 @@ test "episodes and sessions are listed by name" {
     expect ask("SESSIONS 탑") == "OK 2\nann open\nbo closed"
     expect ask("SESSIONS 탑 ann") == "OK 1\nbo closed"
     expect ask("SESSIONS 탑 bo") == "OK 0"
+  })
+}
+
+test "names are compared and listed byte for byte" {
+  // These two look the same, as do many names that come from different keyboards.
+  composed = "\u{d55c}"
+  decomposed = "\u{1112}\u{1161}\u{11ab}"
+  with_server(() => {
+    upload(["EPISODE {composed} 1:1", "EPISODE {decomposed} 2:2"])
+    upload(["EPISODE tower 3:3", "EPISODE Tower 4:4"])
+    expect ask("EPISODES") == "OK 4\nTower\ntower\n{decomposed}\n{composed}"
+  })
+}
+
+test "episodes are listed 1,000 at a time, after any name" {
+  names = List.filled_by(1001, number => number.zero_pad(4))
+  with_server(() => {
+    for name in names { upload(["EPISODE {name} 1:1"]) }
+
+    expect answer_lines("EPISODES") == names[..1000]
+    expect ask("EPISODES 0999") == "OK 1\n1000"
+    expect ask("EPISODES 0999x") == "OK 1\n1000"
+    expect ask("EPISODES 1000") == "OK 0"
   })
 }
 
@@ -111,6 +134,23 @@ test "the publisher is told which panels to shrink" {
       "baseline wait_ms=5000",
       "shrink panel=1 bytes=1000 shrunk_bytes=250 saved_ms=2250",
       "shrink panel=2 bytes=4000 shrunk_bytes=1000 saved_ms=2000",
+    ]
+  })
+}
+
+test "a session with no length has a speed, and is replayed at no cost" {
+  with_server(() => {
+    upload_session(even_panels(40), "download:1:0:0:100000", 0)
+    expect answer_lines("SESSION tower ann") == [
+      "time total_ms=0 wait_ms=0",
+      "data viewed_bytes=0 wasted_bytes=100000",
+      "speed bytes_per_s=100000000",
+      "pace pixels_per_s=unknown",
+    ]
+    expect answer_lines("COMPARE tower all") == [
+      "sessions replayed=1 open=0 no_speed=0 no_speed_wait_ms=0",
+      "recorded wait_ms=0 median_wait_ms=0 viewed_bytes=0 wasted_bytes=100000",
+      "all wait_ms=0 median_wait_ms=0 viewed_bytes=0 wasted_bytes=0 saved_ms=0 extra_wasted_bytes=0",
     ]
   })
 }

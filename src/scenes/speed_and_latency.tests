@@ -45,6 +45,19 @@ test "a session that never got a whole picture is replayed at the speed of what 
   })
 }
 
+// This is one of the limits that README.md gives.
+test "cut-off downloads that shared the connection make the forecast waiting too high" {
+  cut_off = "download:2:0:3000:366666 download:3:0:3000:366666 download:4:0:3000:366666"
+  panels = "1000:100000 1000:400000 1000:400000 1000:400000"
+  with_server(() => {
+    upload_session(panels, "download:1:0:1000:100000 {cut_off}", 3000)
+    lines = answer_lines("SESSION tower ann")
+    expect lines[0] == "time total_ms=3000 wait_ms=1000"
+    expect lines[2] == "speed bytes_per_s=100000"
+    expect waits_under("all+parallel:4") == [4000]
+  })
+}
+
 // ## First bytes
 
 test "a session's speed leaves out its latency, which is reported beside it" {
