@@ -21,7 +21,7 @@ fn telling_downloads(timeline: Timeline) -> List<Download> {
     == if timeline.finished().is_empty() { timeline.downloads } else { timeline.finished() }
 
   end = timeline.duration()
-  finished = timeline.downloads.filter(each => timeline.is_whole(each) and each.end <= end)
+  finished = timeline.downloads.filter(each => each.is_whole(timeline.layout) and each.end <= end)
   if finished.is_empty() { timeline.downloads } else { finished }
 }
 

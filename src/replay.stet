@@ -156,10 +156,6 @@ spec fn skips_nothing(replayed: Timeline, stops: [Stop], plan: Plan) -> Bool {
 
 spec fn lists(panels: [PanelIndex], panel: Int) -> Bool { panels.any(each => each == panel) }
 
-spec fn is_whole(download: Download, layout: Layout) -> Bool {
-  layout.panels.get(download.panel)?.bytes == download.bytes
-}
-
 // No download is of a cached panel, and a panel is begun again only after it was dropped.
 spec fn repeats_nothing(
   downloads: [Download],
@@ -171,7 +167,7 @@ spec fn repeats_nothing(
     not lists(cached, download.panel) and every before in 0..at {
       earlier = downloads[before]
       if earlier.panel == download.panel {
-        plan.cancels and earlier.end <= download.start and not is_whole(earlier, layout)
+        plan.cancels and earlier.end <= download.start and not earlier.has_every_byte(layout)
       }
     }
   }
@@ -185,7 +181,8 @@ spec fn drops_just_the_unwanted(replayed: Timeline, stops: [Stop], plan: Plan) -
       is_still_wanted =
         is_wanted(download.panel, at, replayed.stays, stops, replayed.layout, plan.rule)
       is_kept = download.start < stay.to and stay.from < download.end
-      is_cut_off = stay.from <= download.end < stay.to and not is_whole(download, replayed.layout)
+      is_cut_off =
+        stay.from <= download.end < stay.to and not download.has_every_byte(replayed.layout)
       (if is_kept and plan.cancels { is_still_wanted })
         and if is_cut_off {
           plan.cancels and download.end == stay.from and not is_still_wanted
@@ -436,7 +433,7 @@ fn App.end(edit self, at: Size, layout: Layout) {
 
   spec before = self
   download = @connection.end(at)
-  if download.bytes == layout.panels[download.panel].bytes {
+  if download.is_whole(layout) {
     position = @position_of(download.panel)
     proof removing_one(@lacking, position, download.panel)
     @lacking.remove(position)

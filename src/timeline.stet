@@ -13,6 +13,13 @@ pub data Download { panel: PanelIndex, start: Size, end: Size, bytes: ByteCount,
 
 pub fn Download.first_byte(self) -> Int { @start + @latency_ms }
 
+pub fn Download.is_whole(self, layout: Layout) -> Bool { @bytes == layout.panels[@panel].bytes }
+
+// What claims say for `is_whole`, so that a slip in the code can't change them too.
+pub spec fn Download.has_every_byte(self, layout: Layout) -> Bool {
+  layout.panels.get(@panel)?.bytes == @bytes
+}
+
 pub data Timeline {
   layout: Layout,
   stays: List<Stay>,
@@ -36,17 +43,14 @@ pub spec fn Timeline.has_picture(self, panel: Int, time: Int) -> Bool {
 
 // Whether one of these downloads had brought all of the panel by this time.
 pub spec fn Timeline.delivers(self, downloads: [Download], panel: Int, time: Int) -> Bool {
-  size = @layout.panels.get(panel)?.bytes
   any each in downloads {
-    each.panel == panel and each.end <= time and size == each.bytes
+    each.panel == panel and each.end <= time and each.has_every_byte(@layout)
   }
 }
 
 // The downloads that brought all of their picture, and ended no later than the session did.
 pub spec fn Timeline.finished(self) -> [Download] {
-  @downloads.filter(each => {
-    @layout.panels.get(each.panel)?.bytes == each.bytes and each.end <= (@stays.last()?.to else 0)
-  })
+  @downloads.filter(each => each.has_every_byte(@layout) and each.end <= (@stays.last()?.to else 0))
 }
 
 spec fn scroll_in(event: Event) -> Scroll? {
@@ -171,10 +175,6 @@ pub fn Timeline.scroll_after(self, at: Size) -> Int? {
   next_top - @stays[at].top
 }
 
-pub fn Timeline.is_whole(self, download: Download) -> Bool {
-  download.bytes == @layout.panels[download.panel].bytes
-}
-
 // When each panel's picture was first there to show.
 pub fn Timeline.arrivals(self) -> List<Int> {
   claim result.size == @layout.panels.size
@@ -193,7 +193,7 @@ pub fn Timeline.arrivals(self) -> List<Int> {
       }
     }
 
-    if @is_whole(download) {
+    if download.is_whole(@layout) {
       times[download.panel] = min(times[download.panel], download.end)
     }
   }

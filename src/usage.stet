@@ -53,7 +53,7 @@ pub fn measure(timeline: Timeline) -> Usage {
       not is_marked
         or (not timeline.cached.any(each => each == panel)
           and every done in timeline.downloads[..at] {
-            done.panel != panel or done.bytes != timeline.layout.panels[panel].bytes
+            done.panel != panel or not done.has_every_byte(timeline.layout)
           })
     }
 
@@ -61,7 +61,7 @@ pub fn measure(timeline: Timeline) -> Usage {
       not is_marked or was_seen(timeline, timeline.stays, panel)
     }
 
-    if timeline.is_whole(download) and is_uncounted[download.panel] {
+    if download.is_whole(timeline.layout) and is_uncounted[download.panel] {
       is_uncounted[download.panel] = false
       viewed += download.bytes
     } else {

@@ -22,13 +22,13 @@ spec fn App.begins(self, panel: Int, time: Int) -> Bool {
 
 spec fn App.cuts_off(self, panel: Int, time: Int, layout: Layout) -> Bool {
   any download in @connection.ended {
-    download.panel == panel and download.end == time and not is_whole(download, layout)
+    download.panel == panel and download.end == time and not download.has_every_byte(layout)
   }
 }
 
 spec fn App.has_come(self, panel: Int, time: Int, layout: Layout) -> Bool {
   lists(@cached, panel) or any download in @connection.ended {
-    download.panel == panel and download.end <= time and is_whole(download, layout)
+    download.panel == panel and download.end <= time and download.has_every_byte(layout)
   }
 }
 
@@ -151,17 +151,19 @@ spec fn App.is_settled(self) -> Bool {
 
 spec fn App.has_just_cut_off_nothing(self, layout: Layout) -> Bool {
   every download in @connection.ended {
-    is_whole(download, layout) or (@plan.cancels and download.end < @connection.now)
+    download.has_every_byte(layout) or (@plan.cancels and download.end < @connection.now)
   }
 }
 
 spec fn App.cuts_off_only_to_cancel(self, layout: Layout) -> Bool {
-  @plan.cancels or every download in @connection.ended { is_whole(download, layout) }
+  @plan.cancels or every download in @connection.ended { download.has_every_byte(layout) }
 }
 
 spec fn App.has_just_cut_off_none_of(self, wanted: Span, layout: Layout) -> Bool {
   every download in @connection.ended {
-    download.end < @connection.now or is_whole(download, layout) or not wanted.has(download.panel)
+    download.end < @connection.now
+      or download.has_every_byte(layout)
+      or not wanted.has(download.panel)
   }
 }
 
@@ -258,7 +260,7 @@ spec fn App.ends(self, before: App, at: Int, layout: Layout) -> Bool {
     and download.panel == before.connection.transfers[at].panel
     and download.start == before.connection.transfers[at].start
     and download.end == @connection.now
-    and is_whole(download, layout) == before.connection.transfers[at].is_complete()
+    and download.has_every_byte(layout) == before.connection.transfers[at].is_complete()
 }
 
 proof fn removing_one(panels: [PanelIndex], at: Int, panel: Int) {
@@ -520,7 +522,7 @@ proof fn dropped_when_unwanted(app: App, replayed: Timeline, stops: [Stop], span
 
   prove every at, stay in replayed.stays {
     every download in replayed.downloads {
-      if stay.from <= download.end < stay.to and not is_whole(download, replayed.layout) {
+      if stay.from <= download.end < stay.to and not download.has_every_byte(replayed.layout) {
         app.plan.cancels and download.end == stay.from and not spans[at].has(download.panel)
       }
     }
