@@ -8,7 +8,7 @@ import ./events { PanelIndex, Time }
 import ./layout { Layout, Span }
 import ./loading { Amount, Places, Plan, Rule }
 import ./reader { Stop }
-import ./timeline { Download, Stay, Timeline, is_unbroken }
+import ./timeline { Download, Stay, Timeline, is_unbroken, lists }
 import ./waiting
 
 // What stays the same whichever rule is tried. A rule never gets to see this.
@@ -26,7 +26,7 @@ pub fn script_of(recorded: Timeline) -> Script? {
     script.stops == reader.stops(recorded)
       and estimates.speed(recorded) == script.speed
       and estimates.latency(recorded) == script.latency_ms
-      and every panel: PanelIndex { script.cached.has(panel) == recorded.cached.has(panel) }
+      and every panel: Int { lists(script.cached, panel) == lists(recorded.cached, panel) }
   }
 
   speed = try estimates.speed(recorded)
@@ -153,8 +153,6 @@ spec fn skips_nothing(replayed: Timeline, stops: [Stop], plan: Plan) -> Bool {
     }
   }
 }
-
-spec fn lists(panels: [PanelIndex], panel: Int) -> Bool { panels.any(each => each == panel) }
 
 // No download is of a cached panel, and a panel is begun again only after it was dropped.
 spec fn repeats_nothing(

@@ -37,8 +37,11 @@ pub spec fn is_unbroken(stays: [Stay]) -> Bool {
   }
 }
 
+// Claims use this for any list of panels, such as the cached ones. Unlike `has`, it takes any Int.
+pub spec fn lists(panels: [PanelIndex], panel: Int) -> Bool { panels.any(each => each == panel) }
+
 pub spec fn Timeline.has_picture(self, panel: Int, time: Int) -> Bool {
-  @cached.any(each => each == panel) or @delivers(@downloads, panel, time)
+  lists(@cached, panel) or @delivers(@downloads, panel, time)
 }
 
 // Whether one of these downloads had brought all of the panel by this time.
@@ -189,7 +192,7 @@ pub fn Timeline.arrivals(self) -> List<Int> {
     invariant every panel in 0..times.size {
       every time: Size {
         (times[panel] <= time)
-          == (@cached.any(each => each == panel) or @delivers(@downloads[..at], panel, time))
+          == (lists(@cached, panel) or @delivers(@downloads[..at], panel, time))
       }
     }
 

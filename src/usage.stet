@@ -1,5 +1,5 @@
 // Divides a session's downloaded bytes into those that the reader saw and those that were wasted.
-import ./timeline { Stay, Timeline }
+import ./timeline { Stay, Timeline, lists }
 
 pub data Usage { viewed: Int, wasted: Int }
 
@@ -13,7 +13,7 @@ spec fn was_seen(timeline: Timeline, stays: [Stay], panel: Int) -> Bool {
 // A panel's whole size if the reader saw it, and it had to be downloaded for that.
 spec fn viewed_of(timeline: Timeline, panel: Int) -> Int {
   size = timeline.layout.panels.get(panel)?.bytes else 0
-  is_cached = timeline.cached.any(each => each == panel)
+  is_cached = lists(timeline.cached, panel)
   if was_seen(timeline, timeline.stays, panel) and not is_cached { size } else { 0 }
 }
 
@@ -39,8 +39,7 @@ pub fn measure(timeline: Timeline) -> Usage {
   for at, panel in timeline.cached {
     invariant every other, is_marked in is_uncounted {
       is_marked
-        == (was_seen(timeline, timeline.stays, other)
-          and not timeline.cached[..at].any(each => each == other))
+        == (was_seen(timeline, timeline.stays, other) and not lists(timeline.cached[..at], other))
     }
 
     is_uncounted[panel] = false
@@ -51,10 +50,9 @@ pub fn measure(timeline: Timeline) -> Usage {
     invariant viewed == counted(timeline, is_uncounted)
     invariant every panel, is_marked in is_uncounted {
       not is_marked
-        or (not timeline.cached.any(each => each == panel)
-          and every done in timeline.downloads[..at] {
-            done.panel != panel or not done.has_every_byte(timeline.layout)
-          })
+        or (not lists(timeline.cached, panel) and every done in timeline.downloads[..at] {
+          done.panel != panel or not done.has_every_byte(timeline.layout)
+        })
     }
 
     invariant every panel, is_marked in is_uncounted {
