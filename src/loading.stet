@@ -2,7 +2,7 @@
 import ./estimates { Rate }
 import ./events { Position }
 import ./layout { Layout }
-import ./timeline { Stay, is_unbroken }
+import ./timeline { Stay, end_of, is_unbroken }
 
 pub type Amount = Int where 1 <= it <= 1_000
 
@@ -69,7 +69,7 @@ pub spec fn Rule.covers(
 }
 
 spec fn distance_in(past: [Stay], top: Int, ms: Int) -> Int {
-  then = max((past.last()?.to else 0) - ms, 0)
+  then = max(end_of(past) - ms, 0)
   if past.first_where(stay => then < stay.to) is some(stay) { top - stay.top } else { 0 }
 }
 

@@ -8,7 +8,7 @@ import ./events { PanelIndex, Time }
 import ./layout { Layout, Span }
 import ./loading { Amount, Places, Plan, Rule }
 import ./reader { Stop }
-import ./timeline { Download, Stay, Timeline, is_unbroken, lists }
+import ./timeline { Download, Stay, Timeline, end_of, is_unbroken, lists }
 import ./waiting
 
 // What stays the same whichever rule is tried. A rule never gets to see this.
@@ -44,7 +44,7 @@ pub proof fn script_ignores_unfinished(one: Timeline, other: Timeline) {
 
   // The other downloads bring no picture while the reader is there, so the blanks are the same.
   prove every panel: Int, time: Int {
-    if time <= (one.stays.last()?.to else 0) {
+    if time <= end_of(one.stays) {
       one.has_picture(panel, time) == other.has_picture(panel, time)
     }
   }
@@ -213,7 +213,7 @@ pub fn run(script: Script, layout: Layout, plan: Plan) -> Outcome {
   claim repeats_nothing(result.timeline.downloads, script.cached, layout, plan)
   claim drops_just_the_unwanted(result.timeline, script.stops, plan)
   claim every download in result.timeline.downloads {
-    download.start < download.end <= (result.timeline.stays.last()?.to else 0)
+    download.start < download.end <= end_of(result.timeline.stays)
       and download.latency_ms == script.latency_ms
   }
 

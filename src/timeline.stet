@@ -37,6 +37,9 @@ pub spec fn is_unbroken(stays: [Stay]) -> Bool {
   }
 }
 
+// When the last of these stays ended, or 0 if there are none. The code has `duration_of`.
+pub spec fn end_of(stays: [Stay]) -> Int { stays.last()?.to else 0 }
+
 // Claims use this for any list of panels, such as the cached ones. Unlike `has`, it takes any Int.
 pub spec fn lists(panels: [PanelIndex], panel: Int) -> Bool { panels.any(each => each == panel) }
 
@@ -53,7 +56,7 @@ pub spec fn Timeline.delivers(self, downloads: [Download], panel: Int, time: Int
 
 // The downloads that brought all of their picture, and ended no later than the session did.
 pub spec fn Timeline.finished(self) -> [Download] {
-  @downloads.filter(each => each.has_every_byte(@layout) and each.end <= (@stays.last()?.to else 0))
+  @downloads.filter(each => each.has_every_byte(@layout) and each.end <= end_of(@stays))
 }
 
 spec fn scroll_in(event: Event) -> Scroll? {
@@ -137,13 +140,13 @@ pub fn from_events(take layout: Layout, events: [Event], end: Time) -> Timeline 
   for at, scroll in scrolls {
     invariant follows(stays, scrolls)
     invariant top == if at == 0 { 0 } else { scrolls[at - 1].top }
-    invariant (stays.last()?.to else 0) == if at == 0 { 0 } else { scrolls[at - 1].at }
+    invariant end_of(stays) == if at == 0 { 0 } else { scrolls[at - 1].at }
 
     stay_until(edit stays, top, scroll.at)
     top = scroll.top
   }
 
-  prove every time in (stays.last()?.to else 0)..end { is_latest(top, time, scrolls) }
+  prove every time in end_of(stays)..end { is_latest(top, time, scrolls) }
   stay_until(edit stays, top, end)
   prove every stay in stays {
     every time in stay.from..stay.to {
@@ -151,7 +154,7 @@ pub fn from_events(take layout: Layout, events: [Event], end: Time) -> Timeline 
     }
   }
 
-  prove is_latest(top, stays.last()?.to else 0, as_sent)
+  prove is_latest(top, end_of(stays), as_sent)
   final_top: Position? = if stays.last()?.top == top { none } else { top }
   Timeline { layout, stays, downloads, cached, final_top }
 }
@@ -161,7 +164,7 @@ pub fn from_events(take layout: Layout, events: [Event], end: Time) -> Timeline 
 fn stay_until(edit stays: List<Stay>, top: Position, to: Size) {
   claim if is_unbroken(old stays) { is_unbroken(stays) }
 
-  from = stays.last()?.to else 0
+  from = duration_of(stays)
   if to <= from { return }
   if stays.last()?.top == top {
     stays[stays.size - 1].to = to
@@ -170,7 +173,9 @@ fn stay_until(edit stays: List<Stay>, top: Position, to: Size) {
   }
 }
 
-pub fn Timeline.duration(self) -> Size { @stays.last()?.to else 0 }
+fn duration_of(stays: [Stay]) -> Size { stays.last()?.to else 0 }
+
+pub fn Timeline.duration(self) -> Size { duration_of(@stays) }
 
 // How far down the scroll that ended this stay went, or none if the reader left without one.
 pub fn Timeline.scroll_after(self, at: Size) -> Int? {

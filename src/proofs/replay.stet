@@ -322,12 +322,12 @@ spec fn App.waited(self, stays: [Stay], layout: Layout) -> Int {
 
 proof fn stays_end_in_order(stays: [Stay]) {
   require is_unbroken(stays)
-  claim every stay in stays { stay.to <= (stays.last()?.to else 0) }
+  claim every stay in stays { stay.to <= end_of(stays) }
 }
 
 proof fn waiting_stands(before: App, app: App, stays: [Stay], layout: Layout) {
   require is_unbroken(stays)
-    and before.connection.now == (stays.last()?.to else 0)
+    and before.connection.now == end_of(stays)
     and app.continues(before, layout)
   claim app.waited(stays, layout) == before.waited(stays, layout)
 
@@ -350,7 +350,7 @@ proof fn one_more_wait(
   layout: Layout,
 ) {
   require is_unbroken(past)
-    and before.connection.now == (past.last()?.to else 0)
+    and before.connection.now == end_of(past)
     and app.continues(before, layout)
   require 0 <= blank_ms <= stay.to - stay.from
   require every time in stay.from..stay.to {
@@ -393,7 +393,7 @@ spec fn App.has_followed(self, stays: [Stay], spans: [Span], layout: Layout) -> 
 
 proof fn past_stands(before: App, app: App, stays: [Stay], spans: [Span], layout: Layout) {
   require is_unbroken(stays)
-    and before.connection.now == (stays.last()?.to else 0)
+    and before.connection.now == end_of(stays)
     and app.continues(before, layout)
   require before.has_followed(stays, spans, layout)
   claim app.has_followed(stays, spans, layout)
@@ -412,7 +412,7 @@ proof fn one_more_stay(
   layout: Layout,
 ) {
   require is_unbroken(past)
-    and before.connection.now == (past.last()?.to else 0)
+    and before.connection.now == end_of(past)
     and app.continues(before, layout)
   require before.has_followed(past, spans, layout)
   require every time in stay.from..stay.to { app.follows_plan(time, wanted, layout) }
@@ -426,7 +426,7 @@ spec fn App.has_left(self, replayed: Timeline) -> Bool {
     and @connection.ended == replayed.downloads
     and @cached == replayed.cached
     and is_unbroken(replayed.stays)
-    and @connection.now == (replayed.stays.last()?.to else 0)
+    and @connection.now == end_of(replayed.stays)
     and every download in replayed.downloads {
       download.start < download.end and download.panel < replayed.layout.panels.size
     }
@@ -452,7 +452,7 @@ proof fn measured_alike(app: App, replayed: Timeline) {
 }
 
 proof fn some_stay_has(stays: [Stay], time: Int) {
-  require is_unbroken(stays) and 0 <= time < (stays.last()?.to else 0)
+  require is_unbroken(stays) and 0 <= time < end_of(stays)
   claim any stay in stays { stay.from <= time < stay.to }
   decreases stays.size
 
