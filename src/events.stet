@@ -20,6 +20,7 @@ pub data Scroll { at: Time, top: Position }
 // One attempt to fetch a picture. If `bytes` is less than the panel's size, it was cut off.
 // Its first byte came `latency_ms` after its start. Batches that were saved before apps could
 // report that read as 0, so they still equal their repeats.
+// This is what apps send and the store saves. Measuring and replaying use the looser `Download`.
 pub data Attempt {
   panel: PanelIndex,
   start: Time,

@@ -8,7 +8,9 @@ pub const no_arrival = Int.max_value()
 // The screen stood at `top` from `from` until just before `to`.
 pub data Stay { top: Position, from: Size, to: Size } where from < to
 
-// It receives nothing for its first `latency_ms`.
+// A recorded or replayed download, which receives nothing for its first `latency_ms`. It has the
+// fields of an `Attempt` without its limits, since a replay can last for over 24 hours, and can
+// drop a download before its first byte.
 pub data Download { panel: PanelIndex, start: Size, end: Size, bytes: ByteCount, latency_ms: Time }
 
 pub fn Download.first_byte(self) -> Int { @start + @latency_ms }
