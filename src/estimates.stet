@@ -3,9 +3,6 @@ import ./events { Time }
 import ./timeline { Download, Timeline }
 import ./waiting
 
-// A reader who looks at one finished screen for longer than this has put the phone down.
-const longest_look_ms = 30_000
-
 // An amount per second, of bytes or of pixels.
 pub type Rate = Int where it >= 1
 
@@ -14,27 +11,51 @@ fn rate(amount: Int, ms: Int) -> Rate? {
   if ms == 0 { none } else { Rate.of((amount * 1000).ceil_div(ms)) }
 }
 
-// The downloads that show what the connection is like: those that brought a picture by the
-// session's end. Others may have hung for minutes, so they count only if there's nothing else.
-fn telling_downloads(timeline: Timeline) -> List<Download> {
-  claim result
-    == if timeline.finished().is_empty() { timeline.downloads } else { timeline.finished() }
+// ## The downloads that speed and latency go by
+
+// A download that didn't deliver its picture may have hung for minutes, and so counts only if
+// there's nothing else.
+spec fn counted(timeline: Timeline) -> [Download] {
+  if timeline.deliveries().is_empty() { timeline.downloads } else { timeline.deliveries() }
+}
+
+fn counted_downloads(timeline: Timeline) -> List<Download> {
+  claim result == counted(timeline)
 
   end = timeline.duration()
-  finished = timeline.downloads.filter(each => each.is_whole(timeline.layout) and each.end <= end)
-  if finished.is_empty() { timeline.downloads } else { finished }
+  deliveries = timeline.downloads.filter(each => each.is_whole(timeline.layout) and each.end <= end)
+  if deliveries.is_empty() { timeline.downloads } else { deliveries }
 }
 
-// Those downloads' bytes, over the time in which they were receiving.
+// ## Speed
+
+// The counted downloads' bytes, over the time in which they were receiving.
 pub fn speed(timeline: Timeline) -> Rate? {
-  claim if timeline.finished().is_empty() {
-    result == throughput(timeline.downloads)
-  } else {
-    result == throughput(timeline.finished())
+  claim result == throughput(counted(timeline))
+
+  throughput(counted_downloads(timeline))
+}
+
+fn throughput(downloads: [Download]) -> Rate? {
+  // If every download was too quick for the app's clock, together they count as a millisecond.
+  busy_ms = max(busy_time(downloads), 1)
+  rate(downloads.sum(download => download.bytes), busy_ms)
+}
+
+// Each download counts from its first byte. Those that run together share the connection, so the
+// time that they overlap counts once.
+fn busy_time(downloads: [Download]) -> Int {
+  var total = 0, busy_until = 0
+  for download in downloads.sorted_by(download => download.first_byte()) {
+    if download.end <= busy_until { continue }
+    total += download.end - max(download.first_byte(), busy_until)
+    busy_until = download.end
   }
 
-  throughput(telling_downloads(timeline))
+  total
 }
+
+// ## Latency
 
 // Whether one of the downloads was receiving in some millisecond of this one's wait for a first
 // byte.
@@ -48,15 +69,11 @@ spec fn unqueued(downloads: [Download]) -> [Download] {
   downloads.filter(download => not is_queued(download, downloads))
 }
 
-// The median of those downloads' waits for their first byte, where they can't have been in a queue.
+// The median of the counted downloads' waits for a first byte, where they can't have been queued.
 pub fn latency(timeline: Timeline) -> Time {
-  claim if timeline.finished().is_empty() {
-    result == median_latency(unqueued(timeline.downloads))
-  } else {
-    result == median_latency(unqueued(timeline.finished()))
-  }
+  claim result == median_latency(unqueued(counted(timeline)))
 
-  median_latency(without_queued(telling_downloads(timeline)))
+  median_latency(without_queued(counted_downloads(timeline)))
 }
 
 // An app that asks for several pictures at once may get them in turn, so a wait says nothing about
@@ -125,24 +142,10 @@ fn median_latency(downloads: [Download]) -> Time {
   waits[middle]
 }
 
-fn throughput(downloads: [Download]) -> Rate? {
-  // If every download was too quick for the app's clock, together they count as a millisecond.
-  busy_ms = max(busy_time(downloads), 1)
-  rate(downloads.sum(download => download.bytes), busy_ms)
-}
+// ## Pace
 
-// Each download counts from its first byte. Those that run together share the connection, so the
-// time that they overlap counts once.
-fn busy_time(downloads: [Download]) -> Int {
-  var total = 0, busy_until = 0
-  for download in downloads.sorted_by(download => download.first_byte()) {
-    if download.end <= busy_until { continue }
-    total += download.end - max(download.first_byte(), busy_until)
-    busy_until = download.end
-  }
-
-  total
-}
+// A reader who looks at one finished screen for longer than this has put the phone down.
+const longest_look_ms = 30_000
 
 // A stay that had a finished screen for `clear_ms`, and ended in a scroll of `distance`, if in any.
 pub spec data Look { has_panel: Bool, clear_ms: Int, distance: Int? }

@@ -2,6 +2,15 @@ import ./samples { Look, Sample, Small, SmallTime, Tick, pace_of_looks, session 
 
 fn recorded(sent: Str) -> Timeline { session("5000:1000 5000:3000", 1000, sent, 100_000) }
 
+test "speed, latency and pace match a look at every tick" (sample: Sample, tick: Tick) {
+  timeline = sample.recorded(tick.ms)
+  expect speed(timeline).map(known => Int(known)) == sample.speed(tick.ms)
+  expect latency(timeline) == sample.latency(tick.ms)
+  expect pace(timeline).map(known => Int(known)) == sample.pace(tick.ms)
+}
+
+// ## Speed
+
 test "speed leaves out idle time, and counts downloads that overlap once" {
   expect speed(recorded("download:1:0:1000:1000 download:2:9000:10000:3000")) == 2000
   expect speed(recorded("download:2:500:1000:3000 download:1:0:1000:1000")) == 4000
@@ -38,6 +47,15 @@ test "a download whose first byte is at its end adds its bytes to speed, and no 
   expect speed(recorded("download:1:0:1000:1000 download:2:2000:5000:3000:5000")) == 4000
 }
 
+test "busy time matches a look at every millisecond" (sample: Sample) {
+  downloads = sample.recorded().downloads
+  times = List.filled_by(40, time => time)
+  expect busy_time(downloads)
+    == times.count(time => downloads.any(d => d.start + d.latency_ms <= time < d.end))
+}
+
+// ## Latency
+
 test "latency is the median wait for a first byte, and the lower one of an even number" {
   two = "download:1:0:900:1000:700 download:2:1000:2000:3000:1020"
   expect latency(recorded(two)) == 20
@@ -46,9 +64,9 @@ test "latency is the median wait for a first byte, and the lower one of an even 
 }
 
 test "every download counts toward latency until a whole picture has come in time" {
-  unfinished = "download:2:0:9000:0:9000 download:2:0:100001:3000:8000"
-  expect latency(recorded(unfinished)) == 8000
-  expect latency(recorded("{unfinished} download:1:0:100000:1000:5")) == 5
+  strays = "download:2:0:9000:0:9000 download:2:0:100001:3000:8000"
+  expect latency(recorded(strays)) == 8000
+  expect latency(recorded("{strays} download:1:0:100000:1000:5")) == 5
 }
 
 test "a wait is left out if another download was receiving in even one millisecond of it" {
@@ -82,12 +100,7 @@ test "however many pictures queue behind the first, they add nothing to its late
   expect latency(recorded(sent)) == first_wait
 }
 
-test "busy time matches a look at every millisecond" (sample: Sample) {
-  downloads = sample.recorded().downloads
-  times = List.filled_by(40, time => time)
-  expect busy_time(downloads)
-    == times.count(time => downloads.any(d => d.start + d.latency_ms <= time < d.end))
-}
+// ## Pace
 
 test "waiting doesn't slow a reader's natural pace" {
   expect pace(recorded("cached:1 scroll:2000:500 scroll:4000:1000")) == 250
@@ -107,14 +120,7 @@ test "a reader who never scrolled on from a finished screen has no pace" {
   expect pace(recorded(each("cached:1", "scroll:1000:500 scroll:2000:900"))) is none
 }
 
-test "speed, latency and pace match a look at every tick" (sample: Sample, tick: Tick) {
-  timeline = sample.recorded(tick.ms)
-  expect speed(timeline).map(known => Int(known)) == sample.speed(tick.ms)
-  expect latency(timeline) == sample.latency(tick.ms)
-  expect pace(timeline).map(known => Int(known)) == sample.pace(tick.ms)
-}
-
-// ## Wobbles
+// ## Pace with wobbles
 // A sample's screen is too short for a tenth of it to be a pixel, so these draw their own sessions.
 
 type LookMs = Int where 1 <= it <= 30_000

@@ -1,5 +1,5 @@
 // Plays a session again under a loading rule. Whenever the app has a free place, it begins the
-// topmost picture that its rule wants, and it finishes each one unless its plan is to cancel.
+// topmost picture that its rule wants, and it completes each one unless its plan is to cancel.
 part proofs/replay
 
 import ./connection { Connection, Transfer, are_same_requests, keeps_to_speed }
@@ -34,15 +34,16 @@ pub fn script_of(recorded: Timeline) -> Script? {
   Script { stops: reader.stops(recorded), cached, speed, latency_ms: estimates.latency(recorded) }
 }
 
-// Once a whole picture has come by a session's end, no download that was cut off or ended later
-// changes its script, which is all that a replay knows of it besides the layout.
-pub proof fn script_ignores_unfinished(one: Timeline, other: Timeline) {
+// A stray is a download that was cut off, or ended after the session. Once a picture has been
+// delivered, no stray changes a session's script, which is all that a replay knows of it besides
+// the layout.
+pub proof fn script_ignores_strays(one: Timeline, other: Timeline) {
   require identical(one, Timeline { ..other, downloads: one.downloads }) and is_unbroken(one.stays)
-  require one.finished() == other.finished() and not one.finished().is_empty()
+  require one.deliveries() == other.deliveries() and not one.deliveries().is_empty()
   require estimates.pace(one) returns _, estimates.pace(other) returns _
   claim if script_of(one) returns first and script_of(other) returns second { first == second }
 
-  // The other downloads bring no picture while the reader is there, so the blanks are the same.
+  // Strays bring no picture while the reader is there, so the blanks are the same.
   prove every panel: Int, time: Int {
     if time <= end_of(one.stays) {
       one.has_picture(panel, time) == other.has_picture(panel, time)

@@ -191,7 +191,7 @@ test "once a picture has come, a download that's cut off or late only adds to th
   strays: List<(Stray, Small, Time, Time, Bool)>,
   small: SmallPlan,
 ) {
-  sample = Sample { ..drawn, steps: drawn.steps + [:finish(first.0, 0, first.1, first.2)] }
+  sample = Sample { ..drawn, steps: drawn.steps + [:whole(first.0, 0, first.1, first.2)] }
   clean = sample.recorded(tick.ms)
   var sent = sample.events(tick.ms), used = usage.measure(clean)
   for (stray, number, start, lag, is_sent_first) in strays {

@@ -22,7 +22,7 @@ pub type Lag = Int where 0 <= it <= 4
 
 pub type Step =
   | scroll(at: SmallTime, top: SmallPosition)
-  | finish(panel: Small, start: SmallTime, length: SmallTime, lag: Lag)
+  | whole(panel: Small, start: SmallTime, length: SmallTime, lag: Lag)
   | cut_off(panel: Small, start: SmallTime, length: SmallTime, lag: Lag, lacking: Small)
   | cache(panel: Small)
 
@@ -42,7 +42,7 @@ pub table Tick | ms: Int {
 pub fn Sample.events(self, tick_ms: Int = 1) -> List<Event> {
   @steps.map(step => match step {
     :scroll(at, top) => Event.scroll(Scroll { at: at * tick_ms, top })
-    :finish(number, start, length, lag) => {
+    :whole(number, start, length, lag) => {
       @attempt(number - 1, start * tick_ms, length * tick_ms, lag * tick_ms, 0)
     }
     :cut_off(number, start, length, lag, lacking) => {
@@ -88,7 +88,7 @@ pub fn Sample.shows(self, panel: Int, time: Int) -> Bool {
 
 pub fn Sample.has_picture(self, panel: Int, time: Int) -> Bool {
   @steps.any(step => match step {
-    :finish(number, start, length, _) => number == panel + 1 and start + length <= time
+    :whole(number, start, length, _) => number == panel + 1 and start + length <= time
     :cache(number) => number == panel + 1
     :scroll(_, _) | :cut_off(_, _, _, _, _) => false
   })
@@ -137,7 +137,7 @@ pub fn pace_of_looks(looks: [Look], screen: Int) -> Int? {
 
 // The downloads that speed and latency go by, in ticks.
 fn Sample.counted(self) -> List<Attempt> {
-  in_time = @steps.filter(step => step is :finish(_, start, length, _) and start + length <= @end())
+  in_time = @steps.filter(step => step is :whole(_, start, length, _) and start + length <= @end())
   counted = Sample { ..self, steps: if in_time.is_empty() { @steps } else { in_time } }
   counted.events().filter_map(event => if event is :download(sent) { some(sent) } else { none })
 }

@@ -57,7 +57,7 @@ pub spec fn Timeline.delivers(self, downloads: [Download], panel: Int, time: Int
 }
 
 // The downloads that brought all of their picture, and ended no later than the session did.
-pub spec fn Timeline.finished(self) -> [Download] {
+pub spec fn Timeline.deliveries(self) -> [Download] {
   @downloads.filter(each => each.has_every_byte(@layout) and each.end <= end_of(@stays))
 }
 

@@ -419,7 +419,7 @@ proof fn one_more_stay(
   claim app.has_followed(past + [stay], spans + [wanted], layout)
 }
 
-// ## The finished replay
+// ## The whole replay
 
 spec fn App.has_left(self, replayed: Timeline) -> Bool {
   @connection.transfers.is_empty()
