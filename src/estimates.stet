@@ -183,26 +183,35 @@ spec fn ms_read(looks: [Look], screen: Int) -> Int {
   looks.sum(look => if look.is_reading(screen) { look.clear_ms } else { 0 })
 }
 
-// NOTES.md's rule for pace, which gives 0 here if there's none.
+// The rule for pace, which gives 0 here if there's none.
 pub spec fn pace_of(looks: [Look], screen: Int) -> Int {
   ms = ms_read(looks, screen)
   if ms > 0 { (1000 * pixels_read(looks, screen)).ceil_div(ms) } else { 0 }
 }
 
-// The reader's pace so far, as each stay began and then as the session ended. It's the pixels that
-// they scrolled down, over the time that they had a finished screen to read.
-pub fn paces(timeline: Timeline) -> List<Rate?> {
-  claim result.size == timeline.stays.size + 1
-  claim every at, so_far in result {
-    (so_far else 0) == pace_of(looks_in(timeline)[..at], timeline.layout.screen)
+// A pace is the pixels that the reader scrolled down, over the time that they had a finished screen
+// to read.
+pub data Paces {
+  so_far: List<Rate?>,  // There's one for each stay, which goes by the looks before it.
+  overall: Rate?,
+}
+
+pub fn paces(timeline: Timeline) -> Paces {
+  claim result.so_far.size == timeline.stays.size
+  claim every at, known in result.so_far {
+    (known else 0) == pace_of(looks_in(timeline)[..at], timeline.layout.screen)
   }
+
+  claim (result.overall else 0) == pace_of(looks_in(timeline), timeline.layout.screen)
 
   screen = timeline.layout.screen
   blank_ms = waiting.by_stay(timeline)
   spec looks = looks_in(timeline)
-  var found: List<Rate?> = [none], pixels = 0, ms = 0
+  var so_far = List<Rate?>(), pixels = 0, ms = 0
   for at, stay in timeline.stays {
     invariant pixels == pixels_read(looks[..at], screen) and ms == ms_read(looks[..at], screen)
+
+    so_far.push(rate(pixels, ms))
 
     // Scrolling over blanks or beyond the episode, going back, skipping more than a screen and
     // taking a break aren't reading. But a move back of up to a tenth of the screen is a thumb's
@@ -215,16 +224,14 @@ pub fn paces(timeline: Timeline) -> List<Rate?> {
       pixels += max(distance, 0)
       ms += clear_ms
     }
-
-    found.push(rate(pixels, ms))
   }
 
-  found
+  Paces { so_far, overall: rate(pixels, ms) }
 }
 
 // The reader's pace over a whole session.
 pub fn pace(timeline: Timeline) -> Rate? {
   claim (result else 0) == pace_of(looks_in(timeline), timeline.layout.screen)
 
-  paces(timeline)[timeline.stays.size]
+  paces(timeline).overall
 }

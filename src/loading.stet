@@ -97,10 +97,7 @@ pub fn Rule.reach(self, layout: Layout, past: [Stay], pace: Rate?, top: Position
     :seconds(count) => {
       layout.count_above(bottom + max(recent_distance(past, top, count * 1000), layout.screen))
     }
-    :pace(count) => {
-      known = pace else return layout.count_above(bottom + layout.screen)
-      layout.count_above(bottom + max(count * known, layout.screen))
-    }
+    :pace(count) => layout.count_above(bottom + max(count * (pace else 0), layout.screen))
     :all => layout.panels.size
   }
 }

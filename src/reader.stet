@@ -57,21 +57,24 @@ pub fn stops(recorded: Timeline) -> List<Stop> {
 
   blank_ms = waiting.by_stay(recorded)
   paces = estimates.paces(recorded)
-  pace = paces[recorded.stays.size]
   screen = recorded.layout.screen
   var found = List<Stop>()
   for at, stay in recorded.stays {
     stay_ms = stay.to - stay.from
-    visible = recorded.layout.visible(stay.top)
-    pace_so_far = paces[at]
-    if blank_ms[at] < stay_ms {
-      reading_ms = stay_ms - blank_ms[at]
-      found.push(Stop { top: stay.top, visible, pace_so_far, reading_ms, patience_ms: none })
-      continue
+    stayed_blank = blank_ms[at] == stay_ms
+    reading_ms = if stayed_blank {
+      time_to_read(stay, recorded.scroll_after(at), screen, paces.overall)
+    } else {
+      stay_ms - blank_ms[at]
     }
 
-    reading_ms = time_to_read(stay, recorded.scroll_after(at), screen, pace)
-    found.push(Stop { top: stay.top, visible, pace_so_far, reading_ms, patience_ms: stay_ms })
+    found.push(Stop {
+      top: stay.top,
+      visible: recorded.layout.visible(stay.top),
+      pace_so_far: paces.so_far[at],
+      reading_ms,
+      patience_ms: if stayed_blank { stay_ms } else { none },
+    })
   }
 
   found

@@ -142,7 +142,8 @@ test "a session that loaded by a rule replays under it just as it was" (
   layout = sample.recorded().layout
   var script = script_for(sample, network)
   for at in 0..script.stops.size {
-    script.stops[at].pace_so_far = estimates.paces(run(script, layout, small.plan()).timeline)[at]
+    script.stops[at].pace_so_far =
+      estimates.paces(run(script, layout, small.plan()).timeline).so_far[at]
   }
 
   real = run(script, layout, small.plan()).timeline
