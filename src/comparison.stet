@@ -1,7 +1,8 @@
 // Compares loading rules over an episode's sessions, by how much waiting and wasted data each
 // causes.
 import ./loading { Plan }
-import ./replay { Script }
+import ./replay
+import ./script { Script }
 import ./timeline { Timeline }
 import ./usage { Usage }
 import ./waiting

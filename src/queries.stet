@@ -9,8 +9,8 @@ import ./loading { Plan }
 import ./names { Name, SessionId }
 import ./protocol { Query }
 import ./rejection { Rejection }
-import ./replay { Script }
 import ./reports
+import ./script { Script, script_of }
 import ./shrinking { Percent, Ranking }
 import ./state { database, ListedSession, State }
 import ./timeline { Timeline }
@@ -76,7 +76,7 @@ fn replay_each<T: Copy + Owned>(
     }
 
     id = SessionId { episode, session: listed.name }
-    finding = study(id, recorded => match replay.script_of(recorded) {
+    finding = study(id, recorded => match script_of(recorded) {
       some(script) => Finding<T>.replayed(work(recorded, script))
       none => Finding<T>.no_speed(waiting.total_ms(recorded))
     })

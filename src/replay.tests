@@ -1,5 +1,7 @@
+import ./estimates
 import ./events { Attempt, Event, Time }
 import ./samples { Lag, Sample, Small, SmallTime, Tick, session }
+import ./script { script_of }
 import ./slow_replay { SmallPlan, as_begun, step_by_step }
 import ./usage { Usage }
 import ./waiting

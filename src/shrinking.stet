@@ -4,7 +4,8 @@
 import ./episode { Episode, FileSize, Panel }
 import ./layout { Layout }
 import ./loading { Plan }
-import ./replay { Script }
+import ./replay
+import ./script { Script }
 import ./waiting
 
 // How much of its file a shrunk panel keeps.

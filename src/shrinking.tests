@@ -1,6 +1,7 @@
 import ./loading { Rule }
 import ./reader
 import ./samples { Sample, Small, Tick, session }
+import ./script { script_of }
 import ./waiting
 
 expect shrunk_size(1001, 50) == 501 and shrunk_size(1, 1) == 1
@@ -8,7 +9,7 @@ expect shrunk_size(1001, 50) == 501 and shrunk_size(1, 1) == 1
 test "a panel that the reader skips is worth shrinking if it holds up the next one" {
   sent = "cached:1 scroll:1000:2000 download:3:1000:1100:100"
   recorded = session("1000:100 1000:8000 1000:100", 1000, sent, 2000)
-  script = replay.script_of(recorded) else panic("no speed")
+  script = script_of(recorded) else panic("no speed")
   expect savings(script, recorded.layout, Plan { rule: :all }, 50)
     == Savings { wait_ms: 7100, by_panel: [0, 4000, 50] }
   expect savings(script, recorded.layout, Plan { rule: :visible }, 50)
