@@ -1,0 +1,98 @@
+// The terms in which `run` claims that a replayed app follows its plan.
+part of replay
+
+// Whether the rule asks for this panel when it's told only where the screen was as the download
+// began, the stays that were over by then, and the reader's pace so far.
+spec fn needs_no_foresight(
+  download: Download,
+  replayed: Timeline,
+  stops: [Stop],
+  rule: Rule,
+) -> Bool {
+  any at, stay in replayed.stays {
+    stay.from <= download.start < stay.to
+      and is_wanted(download.panel, at, replayed.stays, stops, replayed.layout, rule)
+  }
+}
+
+spec fn is_under_way(download: Download, time: Int) -> Bool {
+  download.start <= time < download.end
+}
+
+spec fn count_under_way(downloads: [Download], time: Int) -> Int {
+  downloads.count(download => is_under_way(download, time))
+}
+
+// Whether the app has the panel or is fetching it, or else has filled all of its places with
+// downloads that began earlier or are higher up.
+spec fn is_in_line(panel: Int, time: Int, replayed: Timeline, places: Places) -> Bool {
+  replayed.has_picture(panel, time)
+    or (any download in replayed.downloads {
+      download.panel == panel and is_under_way(download, time)
+    })
+    or (count_under_way(replayed.downloads, time) == places
+      and every download in replayed.downloads { download.start != time or download.panel < panel })
+}
+
+// Whether the rule wants the panel during this stay, going by the stays before it and the pace so
+// far.
+spec fn is_wanted(
+  panel: Int,
+  at: Int,
+  stays: [Stay],
+  stops: [Stop],
+  layout: Layout,
+  rule: Rule,
+) -> Bool {
+  0 <= at < stays.size
+    and at < stops.size
+    and 0 <= panel < layout.panels.size
+    and layout.edges[panel + 1] > stays[at].top
+    and rule.covers(layout, stays[..at], stops[at].pace_so_far else 0, stays[at].top, panel)
+}
+
+// A rule could also use the future by passing over the panels that the reader won't get to.
+spec fn skips_nothing(replayed: Timeline, stops: [Stop], plan: Plan) -> Bool {
+  every at, stay in replayed.stays {
+    every panel in 0..replayed.layout.panels.size {
+      if is_wanted(panel, at, replayed.stays, stops, replayed.layout, plan.rule) {
+        every time in stay.from..stay.to { is_in_line(panel, time, replayed, plan.places) }
+      }
+    }
+  }
+}
+
+// No download is of a cached panel, and a panel is begun again only after it was dropped.
+spec fn repeats_nothing(
+  downloads: [Download],
+  cached: [PanelIndex],
+  layout: Layout,
+  plan: Plan,
+) -> Bool {
+  every at, download in downloads {
+    not lists(cached, download.panel) and every before in 0..at {
+      earlier = downloads[before]
+      if earlier.panel == download.panel {
+        plan.cancels and earlier.end <= download.start and not earlier.has_every_byte(layout)
+      }
+    }
+  }
+}
+
+// An app that cancels keeps just the downloads that its rule wants, going by the scrolling so far.
+// Nothing else is cut off before the reader leaves.
+spec fn drops_just_the_unwanted(replayed: Timeline, stops: [Stop], plan: Plan) -> Bool {
+  every at, stay in replayed.stays {
+    every download in replayed.downloads {
+      is_still_wanted =
+        is_wanted(download.panel, at, replayed.stays, stops, replayed.layout, plan.rule)
+      is_kept = download.start < stay.to and stay.from < download.end
+      is_cut_off =
+        stay.from <= download.end < stay.to and not download.has_every_byte(replayed.layout)
+      (if is_kept and plan.cancels { is_still_wanted })
+        and if is_cut_off {
+          plan.cancels and download.end == stay.from and not is_still_wanted
+        }
+    }
+  }
+}
