@@ -44,17 +44,27 @@ pub Plan is Shown {
   }
 }
 
-// README.md's table of rules, for a panel that isn't above the screen.
-pub spec fn Rule.covers(
-  self,
-  layout: Layout,
-  past: [Stay],
-  pace: Int,
-  top: Int,
-  panel: Int,
-) -> Bool {
-  require 0 <= panel < layout.panels.size
+// All that a rule is told, at the moment of a scroll. Nothing here may depend on later scrolling,
+// apart from the one limit in rule 3 of NOTES.md.
+pub data Told {
+  layout: read Layout,
+  top: Position,  // The reader has just scrolled here.
+  past: [Stay],   // These are the replay's stays before this scroll.
+  pace: Rate?,    // This is the recording's pace up to this scroll.
+}
 
+// Whether the rule asks for this panel. None looks above the screen.
+pub spec fn Rule.wants(self, panel: Int, told: Told) -> Bool {
+  0 <= panel < told.layout.panels.size
+    and told.layout.edges[panel + 1] > told.top
+    and @covers(panel, told)
+}
+
+// README.md's table of rules, for a panel that isn't above the screen.
+spec fn Rule.covers(self, panel: Int, told: Told) -> Bool {
+  require 0 <= panel < told.layout.panels.size
+
+  Told { layout, top, past, pace } = told
   bottom = top + layout.screen
   match self {
     :visible => layout.edges[panel] < bottom
@@ -63,7 +73,7 @@ pub spec fn Rule.covers(
     :seconds(count) => {
       layout.edges[panel] < bottom + max(distance_in(past, top, count * 1000), layout.screen)
     }
-    :pace(count) => layout.edges[panel] < bottom + max(count * pace, layout.screen)
+    :pace(count) => layout.edges[panel] < bottom + max(count * (pace else 0), layout.screen)
     :all => true
   }
 }
@@ -73,22 +83,22 @@ spec fn distance_in(past: [Stay], top: Int, ms: Int) -> Int {
   if past.first_where(stay => then < stay.to) is some(stay) { top - stay.top } else { 0 }
 }
 
-// The reader has just scrolled to `top`, after the stays in `past`, and has read at `pace` so far.
-// The app then wants the panels from the top of the screen up to the result, not including it.
-pub fn Rule.reach(self, layout: Layout, past: [Stay], pace: Rate?, top: Position) -> Size {
+// The app wants the panels from the top of the screen up to the result, not including it.
+pub fn Rule.reach(self, told: Told) -> Size {
   // Every rule loads what's on screen.
-  claim result >= layout.visible(top).end
+  claim result >= told.layout.visible(told.top).end
 
   // However slowly the reader reads, going by their pace loads at least what `screens:1` does.
-  claim if self is :pace(_) { result >= layout.visible(top + layout.screen).end }
-
-  claim result <= layout.panels.size
-  claim if is_unbroken(past) {
-    every panel in 0..layout.panels.size {
-      (panel < result) == @covers(layout, past, pace else 0, top, panel)
-    }
+  claim if self is :pace(_) {
+    result >= told.layout.visible(told.top + told.layout.screen).end
   }
 
+  claim result <= told.layout.panels.size
+  claim if is_unbroken(told.past) {
+    every panel in 0..told.layout.panels.size { (panel < result) == @covers(panel, told) }
+  }
+
+  Told { layout, top, past, pace } = told
   bottom = top + layout.screen
   match self {
     :visible => layout.count_above(bottom)

@@ -2,7 +2,8 @@ import ./samples { session }
 
 // There are twenty panels of 500 pixels, and the screen shows two.
 fn reach_of(rule: Rule, past: [Stay], top: Int, pace: Rate? = none) -> Int {
-  rule.reach(session("500:1 ".repeat(20), 1000, "cached:1", 0).layout, past, pace, top)
+  layout = session("500:1 ".repeat(20), 1000, "cached:1", 0).layout
+  rule.reach(Told { layout, top, past, pace })
 }
 
 test "each rule reaches its own distance below the screen" {

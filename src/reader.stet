@@ -1,7 +1,8 @@
 // Takes the waiting out of a recorded session, which leaves what its reader would do in a replay.
 import ./estimates { Rate, looks_in, pace_of }
 import ./events { Position }
-import ./layout { Span }
+import ./layout { Layout, Span }
+import ./loading { Told }
 import ./timeline { Stay, Timeline }
 import ./waiting
 
@@ -15,6 +16,12 @@ pub data Stop {
   pace_so_far: Rate?,  // This is the recording's, since `reading_ms` may be an estimate.
   reading_ms: Length,
   patience_ms: Length?,
+}
+
+// What a rule is told as the replayed reader arrives here, after the stays in `past`. How long they
+// will stay is left out.
+pub fn Stop.told(self, layout: Layout, past: [Stay]) -> Told {
+  Told { layout, top: @top, past, pace: @pace_so_far }
 }
 
 spec fn is_stop_for(stop: Stop, stay: Stay, recorded: Timeline) -> Bool {

@@ -4,7 +4,7 @@ part replay/app, replay/promises, proofs/replay
 import ./connection { Connection, Transfer, are_same_requests, keeps_to_speed }
 import ./events { PanelIndex }
 import ./layout { Layout, Span }
-import ./loading { Places, Plan, Rule }
+import ./loading { Places, Plan, Rule, Told }
 import ./reader { Stop }
 import ./script { Script }
 import ./timeline { Download, Stay, Timeline, end_of, is_unbroken, lists }
@@ -42,38 +42,40 @@ pub fn run(script: Script, layout: Layout, plan: Plan) -> Outcome {
       and download.latency_ms == script.latency_ms
   }
 
-  var app = App(script, layout, plan), stays = List<Stay>(), wait_ms = 0
+  var app = App(script, layout, plan), wait_ms = 0
+  var replayed = Timeline { layout, stays: [], downloads: [], cached: script.cached }
   spec var spans = List<Span>()
   for stop in script.stops {
     invariant app.is_set_up(script, plan)
 
     // The stays so far are settled: the app followed its plan in them, and their waiting is
     // counted.
-    invariant are_wanted(spans, stays, script.stops, layout, plan.rule)
-      and app.has_followed(stays, spans, layout)
-    invariant wait_ms == app.waited(stays, layout)
+    invariant are_wanted(spans, replayed, script.stops, plan.rule)
+      and app.has_followed(replayed.stays, spans, layout)
+    invariant wait_ms == app.waited(replayed.stays, layout)
 
     spec before = app
     from = app.now()
-    reach = plan.rule.reach(layout, stays, stop.pace_so_far, stop.top)
+    reach = plan.rule.reach(stop.told(layout, replayed.stays))
     wanted = Span { first: stop.visible.first, end: reach }
     blank_ms = app.visit(stop, wanted, layout)
     wait_ms += blank_ms
     stay = Stay { top: stop.top, from, to: app.now() }
 
-    proof one_more_stay(before, app, stays, spans, stay, wanted, layout)
-    proof one_more_wait(before, app, stays, stay, blank_ms, layout)
-    stays.push(stay)
+    proof one_more_stay(before, app, replayed.stays, spans, stay, wanted, layout)
+    proof one_more_wait(before, app, replayed.stays, stay, blank_ms, layout)
+    spec earlier = replayed
+    replayed.stays.push(stay)
+    proof one_more_span(earlier, replayed, script.stops, spans, wanted, plan.rule)
     spec spans = spans + [wanted]
   }
 
   // When the reader leaves, the downloads that are under way are cut off.
   spec leaving = app
   app.keep_only(Span { first: 0, end: 0 }, layout)
-  proof past_stands(leaving, app, stays, spans, layout)
+  proof past_stands(leaving, app, replayed.stays, spans, layout)
   spec left = app
-  downloads = app.connection.into_ended()
-  replayed = Timeline { layout, stays, downloads, cached: script.cached }
+  replayed.downloads = app.connection.into_ended()
   proof measured_alike(left, replayed)
   proof never_too_many(left, replayed, script.stops, spans)
   proof begun_when_wanted(left, replayed, script.stops, spans)

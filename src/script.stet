@@ -7,7 +7,8 @@ import ./reader { Stop }
 import ./timeline { Stay, Timeline, end_of, is_unbroken, lists }
 import ./waiting
 
-// What stays the same whichever rule is tried. A rule never gets to see this.
+// What stays the same whichever rule is tried. It holds the future, so a rule is given only one
+// stop at a time, and of that only what `Stop.told` passes on.
 pub data Script { stops: List<Stop>, cached: List<PanelIndex>, speed: Rate, latency_ms: Time }
 
 // Each stop keeps the panels that its screen shows, so a script is only right for some layouts.
@@ -75,8 +76,8 @@ pub proof fn pace_ignores_later_scrolling(
   }
 
   claim if reader.stops(one) returns first and reader.stops(other) returns second {
-    Rule.pace(count).reach(one.layout, past, first[at].pace_so_far, first[at].top)
-      == Rule.pace(count).reach(other.layout, other_past, second[at].pace_so_far, second[at].top)
+    Rule.pace(count).reach(first[at].told(one.layout, past))
+      == Rule.pace(count).reach(second[at].told(other.layout, other_past))
   }
 
   prove every before in 0..at {

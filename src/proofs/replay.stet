@@ -371,17 +371,33 @@ proof fn one_more_wait(
 // ## The stays so far
 
 // Whether each span holds the panels that the rule wanted during that stay.
-spec fn are_wanted(
-  spans: [Span],
-  stays: [Stay],
-  stops: [Stop],
-  layout: Layout,
-  rule: Rule,
-) -> Bool {
-  spans.size == stays.size and every at, span in spans {
-    every panel in 0..layout.panels.size {
-      span.has(panel) == is_wanted(panel, at, stays, stops, layout, rule)
+spec fn are_wanted(spans: [Span], replayed: Timeline, stops: [Stop], rule: Rule) -> Bool {
+  spans.size == replayed.stays.size and every at, span in spans {
+    every panel in 0..replayed.layout.panels.size {
+      span.has(panel) == rule.wants(panel, told_at(at, replayed, stops))
     }
+  }
+}
+
+// What a rule was told during a stay doesn't change when another follows it.
+proof fn one_more_span(
+  before: Timeline,
+  replayed: Timeline,
+  stops: [Stop],
+  spans: [Span],
+  wanted: Span,
+  rule: Rule,
+) {
+  require are_wanted(spans, before, stops, rule) and identical(replayed.layout, before.layout)
+  require replayed.stays.size == spans.size + 1 and replayed.stays[..spans.size] == before.stays
+  require every panel in 0..replayed.layout.panels.size {
+    wanted.has(panel) == rule.wants(panel, told_at(spans.size, replayed, stops))
+  }
+
+  claim are_wanted(spans + [wanted], replayed, stops, rule)
+
+  prove every at in 0..spans.size {
+    identical(told_at(at, replayed, stops), told_at(at, before, stops))
   }
 }
 
@@ -435,7 +451,7 @@ spec fn App.has_left(self, replayed: Timeline) -> Bool {
 spec fn App.has_replayed(self, replayed: Timeline, stops: [Stop], spans: [Span]) -> Bool {
   @has_left(replayed)
     and @has_followed(replayed.stays, spans, replayed.layout)
-    and are_wanted(spans, replayed.stays, stops, replayed.layout, @plan.rule)
+    and are_wanted(spans, replayed, stops, @plan.rule)
 }
 
 proof fn measured_alike(app: App, replayed: Timeline) {

@@ -1,8 +1,20 @@
 // The terms in which `run` claims that a replayed app follows its plan.
 part of replay
 
-// Whether the rule asks for this panel when it's told only where the screen was as the download
-// began, the stays that were over by then, and the reader's pace so far.
+// What the rule may know during this stay: where the screen is, the stays before it, and the
+// reader's pace so far.
+spec fn told_at(at: Int, replayed: Timeline, stops: [Stop]) -> Told {
+  require 0 <= at < replayed.stays.size
+
+  Told {
+    layout: replayed.layout,
+    top: replayed.stays[at].top,
+    past: replayed.stays[..at],
+    pace: stops.get(at)?.pace_so_far,
+  }
+}
+
+// Whether the rule asked for this panel, going by just what it was told as the download began.
 spec fn needs_no_foresight(
   download: Download,
   replayed: Timeline,
@@ -11,7 +23,7 @@ spec fn needs_no_foresight(
 ) -> Bool {
   any at, stay in replayed.stays {
     stay.from <= download.start < stay.to
-      and is_wanted(download.panel, at, replayed.stays, stops, replayed.layout, rule)
+      and rule.wants(download.panel, told_at(at, replayed, stops))
   }
 }
 
@@ -34,28 +46,11 @@ spec fn is_in_line(panel: Int, time: Int, replayed: Timeline, places: Places) ->
       and every download in replayed.downloads { download.start != time or download.panel < panel })
 }
 
-// Whether the rule wants the panel during this stay, going by the stays before it and the pace so
-// far.
-spec fn is_wanted(
-  panel: Int,
-  at: Int,
-  stays: [Stay],
-  stops: [Stop],
-  layout: Layout,
-  rule: Rule,
-) -> Bool {
-  0 <= at < stays.size
-    and at < stops.size
-    and 0 <= panel < layout.panels.size
-    and layout.edges[panel + 1] > stays[at].top
-    and rule.covers(layout, stays[..at], stops[at].pace_so_far else 0, stays[at].top, panel)
-}
-
 // A rule could also use the future by passing over the panels that the reader won't get to.
 spec fn skips_nothing(replayed: Timeline, stops: [Stop], plan: Plan) -> Bool {
   every at, stay in replayed.stays {
     every panel in 0..replayed.layout.panels.size {
-      if is_wanted(panel, at, replayed.stays, stops, replayed.layout, plan.rule) {
+      if plan.rule.wants(panel, told_at(at, replayed, stops)) {
         every time in stay.from..stay.to { is_in_line(panel, time, replayed, plan.places) }
       }
     }
@@ -84,8 +79,7 @@ spec fn repeats_nothing(
 spec fn drops_just_the_unwanted(replayed: Timeline, stops: [Stop], plan: Plan) -> Bool {
   every at, stay in replayed.stays {
     every download in replayed.downloads {
-      is_still_wanted =
-        is_wanted(download.panel, at, replayed.stays, stops, replayed.layout, plan.rule)
+      is_still_wanted = plan.rule.wants(download.panel, told_at(at, replayed, stops))
       is_kept = download.start < stay.to and stay.from < download.end
       is_cut_off =
         stay.from <= download.end < stay.to and not download.has_every_byte(replayed.layout)
