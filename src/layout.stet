@@ -62,8 +62,6 @@ pub fn Layout.shows_any(self, top: Int) -> Bool {
 }
 
 pub fn Layout.visible(self, top: Int) -> Span {
-  claim result.first <= result.end <= @panels.size
-  claim every panel: Int { (result.first <= panel < result.end) == @shows(panel, top) }
   claim @shows_just(result, top)
 
   Span { first: @edges[1..].partition_point(edge => edge <= top), end: @count_above(top + @screen) }

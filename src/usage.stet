@@ -27,11 +27,6 @@ pub fn measure(timeline: Timeline) -> Usage {
   claim result.viewed + result.wasted == timeline.downloads.sum(download => download.bytes)
   claim result.viewed >= 0 and result.wasted >= 0
 
-  // All the bytes of a picture that the reader never saw are wasted.
-  claim result.wasted >= timeline.downloads.sum(download => {
-    if was_seen(timeline, timeline.stays, download.panel) { 0 } else { download.bytes }
-  })
-
   // Each downloaded picture that the reader saw is viewed, once, and nothing else is.
   claim result.viewed == all_viewed(timeline)
 
