@@ -6,6 +6,7 @@ import ./layout { Layout }
 import ./loading { Plan }
 import ./replay
 import ./script { Script }
+import ./timeline { Download, Timeline }
 import ./waiting
 
 // How much of its file a shrunk panel keeps.
@@ -27,6 +28,21 @@ fn with_shrunk(layout: Layout, panel: Size, percent: Percent) -> Layout {
   (copy layout).with_size(panel, shrunk_size(layout.panels[panel].bytes, percent))
 }
 
+spec fn was_requested(panel: Int, downloads: [Download]) -> Bool {
+  downloads.any(download => download.panel == panel)
+}
+
+// For each panel, whether the app ever asked for it.
+fn requested_panels(replayed: Timeline) -> List<Bool> {
+  claim result.size == replayed.layout.panels.size
+  claim every panel, is_marked in result { is_marked == was_requested(panel, replayed.downloads) }
+
+  var is_requested = List.filled(replayed.layout.panels.size, false)
+  for download in replayed.downloads { is_requested[download.panel] = true }
+
+  is_requested
+}
+
 // One session's waiting under a rule, and how much less there'd be with each panel shrunk alone.
 pub data Savings { wait_ms: Int, by_panel: List<Int> }
 
@@ -37,8 +53,7 @@ pub fn savings(script: Script, layout: Layout, plan: Plan, percent: Percent) -> 
   claim result.wait_ms == waiting.all_blank_ms(replay.run(script, layout, plan).timeline)
   claim result.by_panel.size == layout.panels.size
   claim every panel, saved_ms in result.by_panel {
-    if replay.run(script, layout, plan).timeline.downloads
-        .any(download => download.panel == panel) {
+    if was_requested(panel, replay.run(script, layout, plan).timeline.downloads) {
       trial = replay.run(script, with_shrunk(layout, panel, percent), plan)
       saved_ms == result.wait_ms - waiting.all_blank_ms(trial.timeline)
     } else {
@@ -47,29 +62,16 @@ pub fn savings(script: Script, layout: Layout, plan: Plan, percent: Percent) -> 
   }
 
   baseline = replay.run(script, layout, plan)
-  var by_panel = List.filled(layout.panels.size, 0)
-
-  // The size of a panel that was never requested makes no difference. One that's dropped may be
-  // requested at every other scroll, and is still tried only once.
-  var is_tried = List.filled(layout.panels.size, false)
-  for at, download in baseline.timeline.downloads {
-    invariant every panel, was_tried in is_tried {
-      was_tried == baseline.timeline.downloads[..at].any(each => each.panel == panel)
+  var by_panel = List<Int>()
+  for panel, is_requested in requested_panels(baseline.timeline) {
+    // The size of a panel that was never requested makes no difference.
+    trial_ms = if is_requested {
+      replay.run(script, with_shrunk(layout, panel, percent), plan).wait_ms
+    } else {
+      baseline.wait_ms
     }
 
-    invariant every panel, saved_ms in by_panel {
-      if baseline.timeline.downloads[..at].any(each => each.panel == panel) {
-        again = replay.run(script, with_shrunk(layout, panel, percent), plan)
-        saved_ms == baseline.wait_ms - waiting.all_blank_ms(again.timeline)
-      } else {
-        saved_ms == 0
-      }
-    }
-
-    if is_tried[download.panel] { continue }
-    is_tried[download.panel] = true
-    trial = replay.run(script, with_shrunk(layout, download.panel, percent), plan)
-    by_panel[download.panel] = baseline.wait_ms - trial.wait_ms
+    by_panel.push(baseline.wait_ms - trial_ms)
   }
 
   Savings { wait_ms: baseline.wait_ms, by_panel }
