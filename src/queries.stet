@@ -9,8 +9,8 @@ import ./loading { Plan }
 import ./names { Name, SessionId }
 import ./protocol { Query }
 import ./rejection { Rejection }
-import ./reports
 import ./script { Script, script_of }
+import ./session_report
 import ./shrinking { Percent, Ranking }
 import ./state { database, ListedSession, State }
 import ./timeline { Timeline }
@@ -24,7 +24,7 @@ pub fn answer(query: Query) -> List<Text> {
       page = read_latest(state => state.list_sessions(episode, after))
       page.map(listed => "{listed.name} {if listed.is_closed { "closed" } else { "open" }}")
     }
-    :session(id) => study(id, recorded => reports.session(recorded))
+    :session(id) => study(id, recorded => session_report.lines(recorded))
     :compare(episode, plans) => compare(episode, plans)
     :shrink(episode, plan, percent) => shrink(episode, plan, percent)
   }

@@ -1,8 +1,8 @@
 // Compares the replies to a generated series of uploads and power cuts with a plain model's.
 import server/scenarios
-import ../reports
-import ../samples
 import ../main { ask, cut_the_power, open_anns_session, send, with_server }
+import ../samples
+import ../session_report
 
 with scenarios
 
@@ -75,7 +75,7 @@ fn Model.report(self) -> Text {
   var sent = "scroll:0:0"
   for payload in @batches { sent.add(" {payload.words}") }
 
-  lines = reports.session(samples.session("800:1000 600:2000", screen, sent, end))
+  lines = session_report.lines(samples.session("800:1000 600:2000", screen, sent, end))
   "OK {lines.size}\n{lines.join("\n")}"
 }
 
