@@ -2,16 +2,31 @@ import ./estimates
 import ./events { Attempt, Event, Time }
 import ./samples { Lag, Sample, Small, SmallTime, Tick, session }
 import ./script { script_of }
-import ./slow_replay { SmallPlan, as_begun, step_by_step }
+import ./slow_replay { Link, SmallPlan, as_begun, step_by_step }
 import ./usage { Usage }
 import ./waiting
+
+fn replayed_under(plan: Plan, recorded: Timeline) -> Outcome {
+  run(script_of(recorded) else panic("no speed"), recorded.layout, plan)
+}
+
+fn requests_before(time: Int, outcome: Outcome) -> List<(Int, Int)> {
+  begun = as_begun(outcome.timeline.downloads).filter(download => download.start < time)
+  begun.map(download => (Int(download.panel), Int(download.start)))
+}
+
+fn ends_before(time: Int, outcome: Outcome) -> List<Download> {
+  as_begun(outcome.timeline.downloads).filter(download => download.end < time)
+}
+
+// ## Examples
 
 // Each panel fills the screen, takes a second to download, and is read for two. The reader leaves
 // after the second of four.
 fn replay_short_visit(rule: Rule) -> Outcome {
   sent = "download:1:0:1000:500 scroll:3000:1000 download:2:3000:4000:500"
   recorded = session("1000:500 1000:500 1000:500 1000:5000", 1000, sent, 6000)
-  run(script_of(recorded) else panic("no speed"), recorded.layout, Plan { rule })
+  replayed_under(Plan { rule }, recorded)
 }
 
 test "loading ahead trades waiting for wasted data" {
@@ -44,6 +59,15 @@ test "a download beyond the rule's reach is dropped too, and waits out the laten
     == [(50, 400, 250), (500, 900, 300)]
 }
 
+test "a rule in seconds forgets a jump once it's out of the window" {
+  // Each panel fills the screen. The reader jumps by three, and moves on by a pixel after a pause.
+  (pause_ms, requested) = each((1999, 8), (2000, 7), (2001, 7))
+  sent = "download:1:0:0:1 scroll:1000:3000 scroll:{1000 + pause_ms}:3001"
+  recorded = session("1000:1 ".repeat(12), 1000, "{sent} cached:1 cached:4 cached:5", 9000)
+  outcome = replayed_under(Plan { rule: :seconds(2) }, recorded)
+  expect outcome.timeline.downloads.last()?.panel == requested - 1
+}
+
 // ## Generated sessions
 
 // Every sample has a speed here, at which a byte takes from 1 to 5 ms.
@@ -62,17 +86,11 @@ fn script_for(sample: Sample, network: Network) -> Script {
 fn check_against_model(sample: Sample, tick: Tick, script: Script, plan: Plan) {
   layout = sample.recorded().layout
   outcome = run(script, layout, plan)
-  (stays, downloads, wait_ms) = step_by_step(
-    sample,
-    sample.visits(tick.ms),
-    sample.looks(tick.ms),
-    script.speed,
-    script.latency_ms,
-    plan,
-  )
+  model =
+    step_by_step(sample, tick, Link { speed: script.speed, latency_ms: script.latency_ms }, plan)
   expect Timeline { ..outcome.timeline, downloads: as_begun(outcome.timeline.downloads) }
-    == Timeline { layout, stays, downloads, cached: script.cached }
-  expect outcome.wait_ms == wait_ms
+    == Timeline { layout, stays: model.stays, downloads: model.downloads, cached: script.cached }
+  expect outcome.wait_ms == model.wait_ms
   expect outcome.wait_ms == waiting.total_ms(outcome.timeline)
 }
 
@@ -95,15 +113,6 @@ test "a long session's replay matches the model" (
       check_against_model(sample, :brief, found, Plan { ..small.plan(), rule })
     }
   }
-}
-
-fn requests_before(time: Int, outcome: Outcome) -> List<(Int, Int)> {
-  begun = as_begun(outcome.timeline.downloads).filter(download => download.start < time)
-  begun.map(download => (Int(download.panel), Int(download.start)))
-}
-
-fn ends_before(time: Int, outcome: Outcome) -> List<Download> {
-  as_begun(outcome.timeline.downloads).filter(download => download.end < time)
 }
 
 // The second reader is the same until they arrive at one stop, and then stays for another length of
@@ -210,20 +219,6 @@ test "once a picture has come, a download that's cut off or late only adds to th
   expect replayed_under(small.plan(), noisy) == replayed_under(small.plan(), clean)
 }
 
-fn replayed_under(plan: Plan, recorded: Timeline) -> Outcome {
-  run(script_of(recorded) else panic("no speed"), recorded.layout, plan)
-}
-
-test "a rule in seconds forgets a jump once it's out of the window" {
-  // Each panel fills the screen. The reader jumps by three, and moves on by a pixel after a pause.
-  (pause_ms, requested) = each((1999, 8), (2000, 7), (2001, 7))
-  sent = "download:1:0:0:1 scroll:1000:3000 scroll:{1000 + pause_ms}:3001"
-  recorded = session("1000:1 ".repeat(12), 1000, "{sent} cached:1 cached:4 cached:5", 9000)
-  outcome =
-    run(script_of(recorded) else panic("no speed"), recorded.layout, Plan { rule: :seconds(2) })
-  expect outcome.timeline.downloads.last()?.panel == requested - 1
-}
-
 // ## Loading by pace
 
 // There are forty panels that each fill the screen. The recorded app had them all at once, and the
@@ -308,7 +303,7 @@ test "a rule by pace isn't shortened by a wait, however long it was in the recor
   expect replayed_under(Plan { rule: :pace(10) }, recorded).timeline.downloads.last()?.panel == 6
 }
 
-test "a rule by pace learns nothing from a screen that stays blank in its replay" {
+test "a rule by pace learns nothing from a screen that stayed blank in the recording" {
   // The reader gives up on the first screen, which would have taken ten seconds.
   sent = "scroll:1000:1000 cached:2 download:3:1000:2000:1"
   recorded = session("1000:10 {"1000:1 ".repeat(39)}", 1000, sent, 60_000)

@@ -1,6 +1,6 @@
 // A model of a replay, for the other tests to compare with.
 import ./loading { Plan, Rule }
-import ./samples { Look, Sample, Small, Visit, pace_of_looks }
+import ./samples { Look, Sample, Small, Tick, pace_of_looks }
 import ./timeline { Download, Stay }
 
 // A rule whose amount is small enough to matter in a sample.
@@ -56,14 +56,16 @@ fn wanted_panels(sample: Sample, rule: Rule, history: [Int], looks: [Look], top:
   }
 }
 
+// The connection that a sample is replayed on.
+pub data Link { speed: Int, latency_ms: Int }
+
 // A download that's under way, with the thousandths of a byte that it has received.
 data Fetch { panel: Int, start: Int, received: Int = 0 }
 
 // The app's downloads, which move on by one millisecond at a time.
 type Phone {
   sample: Sample,
-  speed: Int,
-  latency_ms: Int,
+  link: Link,
   has: List<Bool>,
   fetches: List<Fetch> = [],
   ended: List<Download> = [],
@@ -79,11 +81,12 @@ fn Phone.begin_some(edit self, wanted: [Int], places: Int) {
 }
 
 fn Phone.tick(edit self) {
-  receiving = @fetches.filter(fetch => @now - fetch.start >= @latency_ms).map(fetch => fetch.panel)
+  receiving =
+    @fetches.filter(fetch => @now - fetch.start >= @link.latency_ms).map(fetch => fetch.panel)
   for edit fetch in @fetches {
     if not receiving.has(fetch.panel) { continue }
-    fetch.received += @speed / receiving.size
-    if receiving.min() == fetch.panel { fetch.received += @speed % receiving.size }
+    fetch.received += @link.speed / receiving.size
+    if receiving.min() == fetch.panel { fetch.received += @link.speed % receiving.size }
     @has[fetch.panel] = fetch.received >= 1000 * @sample.bytes(fetch.panel)
   }
 
@@ -97,7 +100,7 @@ fn Phone.keep_only(edit self, panels: [Int]) {
   for fetch in @fetches.filter(fetch => not panels.has(fetch.panel)) {
     Fetch { panel, start, received } = fetch
     bytes = if @has[panel] { @sample.bytes(panel) } else { received / 1000 }
-    @ended.push(Download { panel, start, end: @now, bytes, latency_ms: @latency_ms })
+    @ended.push(Download { panel, start, end: @now, bytes, latency_ms: @link.latency_ms })
   }
 
   @fetches.retain(fetch => panels.has(fetch.panel))
@@ -107,20 +110,16 @@ pub fn as_begun(downloads: [Download]) -> List<Download> {
   downloads.sorted_by(download => (download.start, download.panel))
 }
 
+pub data SlowOutcome { stays: List<Stay>, downloads: List<Download>, wait_ms: Int }
+
 // A slow model, which moves the reader and the connection on by one millisecond at a time. It calls
 // none of the program's code.
-pub fn step_by_step(
-  sample: Sample,
-  visits: [Visit],
-  looks: [Look],
-  speed: Int,
-  latency_ms: Int,
-  plan: Plan,
-) -> (List<Stay>, List<Download>, Int) {
+pub fn step_by_step(sample: Sample, tick: Tick, link: Link, plan: Plan) -> SlowOutcome {
+  looks = sample.looks(tick.ms)
   has = List.filled_by(5, panel => sample.steps.has(:cache(panel + 1)))
-  var phone = Phone { sample, speed, latency_ms, has }
+  var phone = Phone { sample, link, has }
   var stays = List<Stay>(), history = List<Int>(), wait_ms = 0
-  for at, visit in visits {
+  for at, visit in sample.visits(tick.ms) {
     from = phone.now
     on_screen = panels_between(sample, visit.top, visit.top + sample.screen)
     wanted = wanted_panels(sample, plan.rule, history, looks[..at], visit.top)
@@ -137,5 +136,5 @@ pub fn step_by_step(
   }
 
   phone.keep_only([])
-  (stays, as_begun(phone.ended), wait_ms)
+  SlowOutcome { stays, downloads: as_begun(phone.ended), wait_ms }
 }

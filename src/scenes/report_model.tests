@@ -2,7 +2,7 @@
 import server/scenarios
 import ../loading { Plan }
 import ../samples { Sample, Small }
-import ../slow_replay { SmallPlan, step_by_step }
+import ../slow_replay { Link, SlowOutcome, SmallPlan, step_by_step }
 import ../timeline { Timeline }
 import ../usage
 import ../main { answer_lines, upload, with_server }
@@ -39,11 +39,10 @@ fn as_recorded(sample: Sample) -> Measured {
 
 fn as_replayed(sample: Sample, plan: Plan) -> Measured { replay_resized(sample, sample, plan) }
 
-// The reader and the connection are the recording's, and the files are those of `resized`.
+// The connection is the recording's. `resized` is the same session, with other sizes of file.
 fn replay_resized(sample: Sample, resized: Sample, plan: Plan) -> Measured {
-  speed = sample.speed(1) else panic("no speed")
-  (stays, downloads, wait_ms) =
-    step_by_step(resized, sample.visits(1), sample.looks(1), speed, sample.latency(1), plan)
+  link = Link { speed: sample.speed(1) else panic("no speed"), latency_ms: sample.latency(1) }
+  SlowOutcome { stays, downloads, wait_ms } = step_by_step(resized, :instant, link, plan)
   Measured { wait_ms, used: usage.measure(Timeline { ..resized.recorded(), stays, downloads }) }
 }
 
