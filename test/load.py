@@ -5,7 +5,6 @@ a shutdown, with no room for another connection, and on data that an earlier bui
 The test runner sets PROGRAM and PORT.
 """
 import os
-import socket
 import subprocess
 import time
 import zipfile
@@ -13,47 +12,7 @@ from concurrent.futures import ThreadPoolExecutor
 from contextlib import suppress
 from pathlib import Path
 
-PORT = int(os.environ["PORT"])
-COMMAND = [os.environ["PROGRAM"], "--listen", f"127.0.0.1:{PORT}"]
-TOKENS = {"gateway": "gateway-0123456789abcdef", "publisher": "publisher-0123456789abcdef"}
-SETTINGS = {f"{role.upper()}_TOKENS": f"test:{token}" for role, token in TOKENS.items()}
-
-
-def start_server(max_files=None, data="data"):
-    limit = ["sh", "-c", f'ulimit -n {max_files} && exec "$@"', "sh"] if max_files else []
-    server = subprocess.Popen(limit + COMMAND + ["--data", data], env=os.environ | SETTINGS, stdout=subprocess.PIPE)
-    assert server.stdout.readline().startswith(b"listening on")
-    return server
-
-
-class Client:
-    def __init__(self, role):
-        self.stream = socket.create_connection(("127.0.0.1", PORT), timeout=120).makefile("rw", encoding="utf-8")
-        self.upload(f"AUTH {role} {TOKENS[role]}")
-
-    def send(self, line):
-        print(line, file=self.stream, flush=True)
-        return self.stream.readline().strip()
-
-    def upload(self, line):
-        reply = self.send(line)
-        assert reply == "OK", (line[:60], reply)
-
-    def upload_events(self, session, screen, events, per_batch=2000):
-        """Opens a session and sends its events. Returns the number of batches."""
-        self.upload(f"OPEN {session} {screen}")
-        batches = [events[at:at + per_batch] for at in range(0, len(events), per_batch)]
-        for number, batch in enumerate(batches, 1):
-            self.upload(f"EVENTS {session} {number} {' '.join(batch)}")
-        return len(batches)
-
-    def ask(self, query):
-        began = time.monotonic()
-        status, count = self.send(query).split()
-        assert status == "OK", (query, count)
-        lines = [self.stream.readline().strip() for _ in range(int(count))]
-        print(f"{time.monotonic() - began:5.2f} s  {query[:60]!a}")
-        return lines
+from harness import SETTINGS, TOKENS, Server
 
 
 def upload_largest_session(gateway, name):
@@ -64,8 +23,8 @@ def upload_largest_session(gateway, name):
     return gateway.upload_events(f"long {name}", 1, events)
 
 
-def check_largest_session():
-    gateway, publisher = Client("gateway"), Client("publisher")
+def check_largest_session(server):
+    gateway, publisher = server.sign_in("gateway"), server.sign_in("publisher")
     batches = upload_largest_session(gateway, "ann")
     assert gateway.send(f"EVENTS long ann {batches + 1} cached:1") == "ERR too_many"
     gateway.upload(f"CLOSE long ann {batches} 9900000")
@@ -84,8 +43,8 @@ def check_largest_session():
         assert shrinking.result()[2] == "shrink panel=1 bytes=100000000 shrunk_bytes=50000000 saved_ms=5"
 
 
-def check_most_panels_on_screen():
-    gateway, publisher = Client("gateway"), Client("publisher")
+def check_most_panels_on_screen(server):
+    gateway, publisher = server.sign_in("gateway"), server.sign_in("publisher")
     gateway.upload("EPISODE thin" + " 1:100000000" * 1000)
     events = ["download:1:0:86400000:1", "cached:1"] + [f"scroll:{n * 864}:{-(n % 2)}" for n in range(99_998)]
     gateway.upload(f"CLOSE thin ann {gateway.upload_events('thin ann', 1_000_000, events)} 86400000")
@@ -94,9 +53,9 @@ def check_most_panels_on_screen():
     assert publisher.ask("SHRINK thin all 1")[1:] == ["baseline wait_ms=86400000"]
 
 
-def check_most_downloads_and_wobbles():
+def check_most_downloads_and_wobbles(server):
     # Half of the downloads are repeats that take 10 ms. The rest hang, and are cut off or come late.
-    gateway, publisher = Client("gateway"), Client("publisher")
+    gateway, publisher = server.sign_in("gateway"), server.sign_in("publisher")
     gateway.upload("EPISODE shaky 1000000:100000000")
     events = [f"download:1:{n * 10}:{n * 10 + 10}:100000000" for n in range(50_000)]
     events += [f"download:1:{n}:86400000:{100_000_000 - n % 2}" for n in range(50_000)]
@@ -115,9 +74,9 @@ def check_most_downloads_and_wobbles():
     assert publisher.ask("SHRINK shaky all 50")[2].endswith(" saved_ms=5")
 
 
-def check_most_dropped_downloads():
+def check_most_dropped_downloads(server):
     # Nothing has time to arrive, and every scroll drops all 16 downloads. Each has 62 bytes by then.
-    gateway, publisher = Client("gateway"), Client("publisher")
+    gateway, publisher = server.sign_in("gateway"), server.sign_in("publisher")
     gateway.upload("EPISODE restless" + " 1:100000000" * 1000)
     events = ["download:1:0:1000:99000:10"] + [f"scroll:{n * 20}:{n % 2 * 16}" for n in range(99_999)]
     gateway.upload(f"CLOSE restless ann {gateway.upload_events('restless ann', 16, events)} 1999980")
@@ -127,9 +86,9 @@ def check_most_dropped_downloads():
     assert publisher.ask("SHRINK restless visible+parallel:16+cancel 1")[1:] == ["baseline wait_ms=1999980"]
 
 
-def check_most_first_bytes():
+def check_most_first_bytes(server):
     # The waits for a first byte are 0 to 99,999 ms, in a scrambled order, and the bytes all come in one second.
-    gateway, publisher = Client("gateway"), Client("publisher")
+    gateway, publisher = server.sign_in("gateway"), server.sign_in("publisher")
     gateway.upload("EPISODE laggy 1000:1000")
     events = [f"download:1:{n * 7919 % 100_000}:100999:1000:99999" for n in range(100_000)]
     gateway.upload(f"CLOSE laggy ann {gateway.upload_events('laggy ann', 1000, events, per_batch=1000)} 101000")
@@ -137,9 +96,9 @@ def check_most_first_bytes():
     assert publisher.ask("COMPARE laggy all+parallel:16")[2].startswith("all+parallel:16 wait_ms=50000 ")
 
 
-def check_longest_queue():
+def check_longest_queue(server):
     # All are asked for at once. The first byte comes after 70 ms, and then they come in a scrambled order, 10 ms each.
-    gateway, publisher = Client("gateway"), Client("publisher")
+    gateway, publisher = server.sign_in("gateway"), server.sign_in("publisher")
     gateway.upload("EPISODE queued 1000:1000")
     first_bytes = [70 + n * 7919 % 100_000 * 10 for n in range(100_000)]
     events = [f"download:1:0:{first + 10}:1000:{first}" for first in first_bytes]
@@ -148,9 +107,9 @@ def check_longest_queue():
     assert publisher.ask("COMPARE queued all")[2].startswith("all wait_ms=80 ")
 
 
-def check_fastest_pace():
+def check_fastest_pace(server):
     # Ann reads the tallest screen in a millisecond, and the tallest episode 99 times over.
-    gateway, publisher = Client("gateway"), Client("publisher")
+    gateway, publisher = server.sign_in("gateway"), server.sign_in("publisher")
     gateway.upload("EPISODE tall" + " 1000000:100000000" * 1000)
     events = [f"download:{n + 1}:0:0:100000000" for n in range(1000)]
     events += [f"scroll:{n}:{n % 1000 * 1_000_000}" for n in range(99_000)]
@@ -161,9 +120,9 @@ def check_fastest_pace():
     assert publisher.ask("SHRINK tall pace:1000 50")[1:] == ["baseline wait_ms=1"]
 
 
-def check_longest_report():
+def check_longest_report(server):
     # The names have 128 bytes, and each scroll begins a new blank.
-    gateway, publisher = Client("gateway"), Client("publisher")
+    gateway, publisher = server.sign_in("gateway"), server.sign_in("publisher")
     name = "탑" * 42 + "ab"
     gateway.upload(f"EPISODE {name} 1:1 1:1")
     batches = gateway.upload_events(f"{name} {name}", 1, [f"scroll:{n * 864}:{n % 2}" for n in range(100_000)])
@@ -172,9 +131,9 @@ def check_longest_report():
     assert publisher.ask(f"SESSION {name} {name}")[4:] == blanks
 
 
-def upload_many_sessions():
+def upload_many_sessions(server):
     def upload_some(first):
-        gateway = Client("gateway")
+        gateway = server.sign_in("gateway")
         gateway.upload("EPISODE short 1000:500 1000:500")
         for number in range(first, first + 50):
             gateway.upload_events(f"short {number:04}", 1000, ["download:1:0:250:500"])
@@ -184,8 +143,8 @@ def upload_many_sessions():
         list(pool.map(upload_some, range(0, 1050, 50)))
 
 
-def check_many_sessions():
-    publisher = Client("publisher")
+def check_many_sessions(server):
+    publisher = server.sign_in("publisher")
     assert publisher.ask("SESSIONS short") == [f"{n:04} closed" for n in range(1000)]
     assert publisher.ask("SESSIONS short 0999") == [f"{n:04} closed" for n in range(1000, 1050)]
     coverage, _, _, eager = publisher.ask("COMPARE short visible all")
@@ -193,11 +152,11 @@ def check_many_sessions():
     assert eager.endswith(" saved_ms=0 extra_wasted_bytes=525000")
 
 
-def check_full_server(max_files):
+def check_full_server(server, max_files):
     # A newcomer is turned away, and those who have signed in are still served.
-    gateway, others, reply = Client("gateway"), [], b"OK\n"
+    gateway, others, reply = server.sign_in("gateway"), [], b"OK\n"
     while reply == b"OK\n" and len(others) < max_files:
-        others.append(socket.create_connection(("127.0.0.1", PORT), timeout=120))
+        others.append(server.connect())
         others[-1].sendall(f"AUTH gateway {TOKENS['gateway']}\n".encode())
         reply = others[-1].makefile("rb").readline()
     assert reply == b"ERR busy\n"
@@ -206,7 +165,7 @@ def check_full_server(max_files):
 
 def check_shutdown_during_report(server):
     # With these sessions, SHRINK takes far longer than a shutdown waits.
-    gateway, publisher = Client("gateway"), Client("publisher")
+    gateway, publisher = server.sign_in("gateway"), server.sign_in("publisher")
     for name in ["cy", "di", "ed", "flo", "gus"]:
         gateway.upload(f"CLOSE long {name} {upload_largest_session(gateway, name)} 9900000")
 
@@ -214,15 +173,15 @@ def check_shutdown_during_report(server):
     began = time.monotonic()
     assert publisher.ask("SESSIONS thin\nSHRINK long seconds:1000 50") == ["ann closed"]
     assert time.monotonic() - began < 5, "an answer was held back by the next query"
-    server.terminate()
-    assert server.wait(20) == 0
+    server.process.terminate()
+    assert server.process.wait(20) == 0
     with suppress(ConnectionResetError):
         assert publisher.stream.read() == ""
 
 
-def check_old_data():
+def check_old_data(server):
     # The last build without first bytes saved README.md's Ann, and the first batch of Bo's open session.
-    gateway, publisher = Client("gateway"), Client("publisher")
+    gateway, publisher = server.sign_in("gateway"), server.sign_in("publisher")
     assert publisher.ask("SESSION old ann")[:3] == [
         "time total_ms=9000 wait_ms=5000",
         "data viewed_bytes=500000 wasted_bytes=0",
@@ -234,31 +193,27 @@ def check_old_data():
     gateway.upload("EVENTS old bo 2 download:1:200:300:5:250")
 
 
+server = Server(os.environ["PROGRAM"], int(os.environ["PORT"]))
 same_tokens = SETTINGS | {"PUBLISHER_TOKENS": SETTINGS["GATEWAY_TOKENS"]}
-assert subprocess.run(COMMAND, env=os.environ | same_tokens, timeout=20).returncode == 2
+assert subprocess.run(server.command, env=os.environ | same_tokens, timeout=20).returncode == 2
 
-server = start_server()
-try:
-    check_largest_session()
-    check_most_panels_on_screen()
-    check_most_downloads_and_wobbles()
-    check_most_dropped_downloads()
-    check_most_first_bytes()
-    check_longest_queue()
-    check_fastest_pace()
-    check_longest_report()
-    upload_many_sessions()
+with server:
+    check_largest_session(server)
+    check_most_panels_on_screen(server)
+    check_most_downloads_and_wobbles(server)
+    check_most_dropped_downloads(server)
+    check_most_first_bytes(server)
+    check_longest_queue(server)
+    check_fastest_pace(server)
+    check_longest_report(server)
+    upload_many_sessions(server)
     server.kill()
-    server.wait()
-    server = start_server()
-    check_many_sessions()
+    server.start()
+    check_many_sessions(server)
     check_shutdown_during_report(server)
-    server = start_server(max_files=256)
-    check_full_server(max_files=256)
+    server.start(max_files=256)
+    check_full_server(server, max_files=256)
     server.kill()
-    server.wait()
     zipfile.ZipFile(Path(__file__).parent / "old-data/before-first-bytes.zip").extractall("old")
-    server = start_server(data="old")
-    check_old_data()
-finally:
-    server.kill()
+    server.start(data="old")
+    check_old_data(server)
