@@ -2,7 +2,7 @@
 """Runs the built server on the largest session, on more sessions than fit in a page, through a kill and
 a shutdown, with no room for another connection, and on data that an earlier build saved.
 
-The test runner sets PROGRAM and PORT.
+Each check gets a server with no data, and uploads all that it needs. The test runner sets PROGRAM and PORT.
 """
 import os
 import subprocess
@@ -21,6 +21,13 @@ def upload_largest_session(gateway, name):
     events = [f"download:{n + 1}:{n * 9900}:{n * 9900 + 10}:100000000" for n in range(1000)]
     events += [f"scroll:{n * 100}:{n * 10}" for n in range(99_000)]
     return gateway.upload_events(f"long {name}", 1, events)
+
+
+def upload_largest_closed(gateway, count):
+    """Returns the lines that SESSIONS gives for these sessions."""
+    for name in range(count):
+        gateway.upload(f"CLOSE long {name} {upload_largest_session(gateway, name)} 9900000")
+    return [f"{name} closed" for name in range(count)]
 
 
 def check_largest_session(server):
@@ -143,8 +150,14 @@ def upload_many_sessions(server):
         list(pool.map(upload_some, range(0, 1050, 50)))
 
 
-def check_many_sessions(server):
+def check_many_sessions_after_kill(server):
+    largest = upload_largest_closed(server.sign_in("gateway"), 9)
+    upload_many_sessions(server)
+    server.kill()
+    server.start()
+
     publisher = server.sign_in("publisher")
+    assert publisher.ask("SESSIONS long") == largest
     assert publisher.ask("SESSIONS short") == [f"{n:04} closed" for n in range(1000)]
     assert publisher.ask("SESSIONS short 0999") == [f"{n:04} closed" for n in range(1000, 1050)]
     coverage, _, _, eager = publisher.ask("COMPARE short visible all")
@@ -152,7 +165,12 @@ def check_many_sessions(server):
     assert eager.endswith(" saved_ms=0 extra_wasted_bytes=525000")
 
 
-def check_full_server(server, max_files):
+def check_full_server(server):
+    max_files = 256
+    server.sign_in("gateway").upload("EPISODE short 1:1")
+    server.kill()
+    server.start(max_files=max_files)
+
     # A newcomer is turned away, and those who have signed in are still served.
     gateway, others, reply = server.sign_in("gateway"), [], b"OK\n"
     while reply == b"OK\n" and len(others) < max_files:
@@ -166,21 +184,28 @@ def check_full_server(server, max_files):
 def check_shutdown_during_report(server):
     # With these sessions, SHRINK takes far longer than a shutdown waits.
     gateway, publisher = server.sign_in("gateway"), server.sign_in("publisher")
-    for name in ["cy", "di", "ed", "flo", "gus"]:
-        gateway.upload(f"CLOSE long {name} {upload_largest_session(gateway, name)} 9900000")
+    sessions = upload_largest_closed(gateway, 6)
 
     # The answer that's ready comes at once, and the unfinished report gets no reply at all.
     began = time.monotonic()
-    assert publisher.ask("SESSIONS thin\nSHRINK long seconds:1000 50") == ["ann closed"]
+    assert publisher.ask("SESSIONS long\nSHRINK long seconds:1000 50") == sessions
     assert time.monotonic() - began < 5, "an answer was held back by the next query"
     server.process.terminate()
     assert server.process.wait(20) == 0
     with suppress(ConnectionResetError):
         assert publisher.stream.read() == ""
 
+    server.start()
+    assert server.sign_in("publisher").ask("SESSIONS long") == sessions
+    server.sign_in("gateway").upload("OPEN long late 1")
+
 
 def check_old_data(server):
-    # The last build without first bytes saved README.md's Ann, and the first batch of Bo's open session.
+    # The last build without first bytes saved README.md's Ann, and the first batch of an open session, Bo's.
+    zipfile.ZipFile(Path(__file__).parent / "old-data/before-first-bytes.zip").extractall("old")
+    server.kill()
+    server.start(data="old")
+
     gateway, publisher = server.sign_in("gateway"), server.sign_in("publisher")
     assert publisher.ask("SESSION old ann")[:3] == [
         "time total_ms=9000 wait_ms=5000",
@@ -193,27 +218,26 @@ def check_old_data(server):
     gateway.upload("EVENTS old bo 2 download:1:200:300:5:250")
 
 
-server = Server(os.environ["PROGRAM"], int(os.environ["PORT"]))
-same_tokens = SETTINGS | {"PUBLISHER_TOKENS": SETTINGS["GATEWAY_TOKENS"]}
-assert subprocess.run(server.command, env=os.environ | same_tokens, timeout=20).returncode == 2
+def check_tokens_cannot_overlap(server):
+    server.kill()
+    same_tokens = SETTINGS | {"PUBLISHER_TOKENS": SETTINGS["GATEWAY_TOKENS"]}
+    assert subprocess.run(server.command, env=os.environ | same_tokens, timeout=20).returncode == 2
 
-with server:
-    check_largest_session(server)
-    check_most_panels_on_screen(server)
-    check_most_downloads_and_wobbles(server)
-    check_most_dropped_downloads(server)
-    check_most_first_bytes(server)
-    check_longest_queue(server)
-    check_fastest_pace(server)
-    check_longest_report(server)
-    upload_many_sessions(server)
-    server.kill()
-    server.start()
-    check_many_sessions(server)
-    check_shutdown_during_report(server)
-    server.start(max_files=256)
-    check_full_server(server, max_files=256)
-    server.kill()
-    zipfile.ZipFile(Path(__file__).parent / "old-data/before-first-bytes.zip").extractall("old")
-    server.start(data="old")
-    check_old_data(server)
+
+for check in [
+    check_largest_session,
+    check_most_panels_on_screen,
+    check_most_downloads_and_wobbles,
+    check_most_dropped_downloads,
+    check_most_first_bytes,
+    check_longest_queue,
+    check_fastest_pace,
+    check_longest_report,
+    check_many_sessions_after_kill,
+    check_full_server,
+    check_shutdown_during_report,
+    check_old_data,
+    check_tokens_cannot_overlap,
+]:
+    with Server(os.environ["PROGRAM"], int(os.environ["PORT"])) as empty_server:
+        check(empty_server)
