@@ -3,7 +3,7 @@
 ## What must always hold
 1. A slow download counts as waiting only while its panel is on screen.
 2. Blanks that overlap count once, so nobody waits for longer than their session lasts.
-3. A replayed rule never sees future scrolling. How far `pace:N` reaches at a scroll never depends on the recording's later scrolling, and is never less than one screen ahead. The one limit on foresight is a screen that stayed blank. The replayed reader's time there is estimated from their next scroll and the whole session's pace, and `seconds:N` sees that time once it has passed.
+3. A replayed rule never sees future scrolling. How far `pace:N` reaches at a scroll never depends on the recording's later scrolling, and is never less than one screen ahead. The one way in which later scrolling reaches a replay is through a screen that stayed blank. The replayed reader's time there is estimated from their next scroll and the whole session's pace, and `seconds:N` sees that time once it has passed.
 4. Every downloaded byte, recorded or replayed, is counted as either viewed or wasted, and never as both.
 5. What the server has confirmed is never lost, and a line that a gateway sends twice counts once.
 6. Only a gateway can add data, and only the publisher can read it. Gateways are the publisher's own and trusted. So one may add to or close any open session, and may learn from a refusal that a name is in use, or whether a guess matches what's saved.
