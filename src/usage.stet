@@ -31,14 +31,7 @@ pub fn measure(timeline: Timeline) -> Usage {
   claim result.viewed == all_viewed(timeline)
 
   var is_uncounted = seen_panels(timeline)
-  for at, panel in timeline.cached {
-    invariant every other, is_marked in is_uncounted {
-      is_marked
-        == (was_seen(timeline, timeline.stays, other) and not lists(timeline.cached[..at], other))
-    }
-
-    is_uncounted[panel] = false
-  }
+  for panel in timeline.cached { is_uncounted[panel] = false }
 
   var viewed = 0, wasted = 0
   for at, download in timeline.downloads {
